@@ -1,0 +1,51 @@
+// What can stand on a square, and the room that those things make up.
+import ./grid { Direction, Square, square_count }
+import ./letter { Stamp }
+
+pub type Part = belt | stamper(Stamp) | flap(Stamp) | trip_flap | copier
+pub data Piece { part: Part, facing: Direction }
+
+pub table Tray | label: Str {
+  a            | "A"
+  b            | "B"
+}
+
+// The post comes in through the slot. Letters leave the slot and the chute the way that they face.
+pub type Tile = floor | crate | slot(Direction) | chute(Direction) | tray(Tray) | piece(Piece)
+
+pub type Room {
+  pub readonly tiles: [Tile; square_count],
+  pub readonly chute: Square,
+  pub readonly slot: Square,
+}
+  // A room has exactly one chute.
+  claim every square in 0..square_count { (@tiles[square] is :chute(_)) == (square == @chute) }
+
+// This is none unless the tiles have a slot and exactly one chute.
+pub fn Room.from_tiles(tiles: [Tile; square_count]) -> Room? {
+  chute = try tiles.find_where(tile => tile is :chute(_))
+  slot = try tiles.find_where(tile => tile is :slot(_))
+  if tiles.find_last_where(tile => tile is :chute(_)) != chute { return none }
+  Room { tiles, chute, slot }
+}
+
+pub fn Part.title(self) -> Text {
+  match self {
+    :belt => "belt"
+    :stamper(stamp) => "{stamp.name} stamper"
+    :flap(stamp) => "{stamp.name} flap"
+    :trip_flap => "trip flap"
+    :copier => "copier"
+  }
+}
+
+pub fn Tile.describe(self) -> Text {
+  match self {
+    :floor => "bare floor"
+    :crate => "crate"
+    :slot(facing) => "post slot facing {facing.name}"
+    :chute(facing) => "chute facing {facing.name}"
+    :tray(tray) => "tray {tray.label}"
+    :piece(piece) => "{piece.part.title()} facing {piece.facing.name}"
+  }
+}
