@@ -20,6 +20,7 @@ pub type Room {
 }
   // A room has exactly one chute.
   claim every square in 0..square_count { (@tiles[square] is :chute(_)) == (square == @chute) }
+  claim @tiles[@slot] is :slot(_)
 
 // This is none unless the tiles have a slot and exactly one chute.
 pub fn Room.from_tiles(tiles: [Tile; square_count]) -> Room? {

@@ -1,0 +1,162 @@
+// The mail room at one tick, and how it gets to the next.
+import ./grid { Direction, Square }
+import ./letter { Letter }
+import ./room { Room, Tile }
+
+// The chute lets a letter out at tick 0, and its hatch opens this many ticks later.
+pub const ticks_back = 10
+
+// A letter that comes through the slot at `tick`, or as soon after that as the slot is clear.
+pub data Post { tick: Int, letter: Letter }
+
+// A letter on its way through the room.
+pub data Item {
+  key id: Int,
+  letter: Letter,
+  square: Square,
+  heading: Direction = :east,
+  is_from_chute: Bool = false,
+  // True of a copy that hasn't yet left the copier.
+  is_fresh_copy: Bool = false,
+}
+
+pub type Frame {
+  pub readonly tick: Int,
+  // The oldest letter comes first.
+  pub readonly items: List<Item>,
+  pub readonly raised_flaps: List<Square> = [],
+  pub readonly posted: Size = 0,
+  next_id: Int = 1,
+}
+  // A square holds one letter at most, so only one can ever enter the chute.
+  claim every later in 0..@items.size {
+    every earlier in 0..later { @items[earlier].square != @items[later].square }
+  }
+
+pub fn Frame.first(room: Room, post: [Post], emerging: Letter?) -> Frame {
+  claim result.tick == 0 and result.letter_on(room.chute) == emerging
+
+  var items = List<Item>()
+  if emerging is some(letter) {
+    items.push(Item { id: 0, letter, square: room.chute, is_from_chute: true })
+  }
+
+  var frame = Frame { tick: 0, items }
+  frame.take_post(room, post)
+  frame
+}
+
+pub fn Frame.letter_on(self, square: Square) -> Letter? {
+  claim (result is none) == every item in @items { item.square != square }
+  claim every item in @items {
+    if item.square == square { result == item.letter }
+  }
+
+  @items.first_where(item => item.square == square)?.letter
+}
+
+// Moves each letter one square if it can. The search starts again from the oldest letter after
+// each move, so a queue moves up together, and the oldest letter wins a contested square.
+pub fn Frame.advance(edit self, room: Room, post: [Post]) {
+  claim @tick == old @tick + 1
+
+  // Once the emerging letter has had its tick to leave, the chute holds a letter only at tick 10.
+  claim if @tick > 1 and @tick != 10 {
+    every item in @items { item.square != room.chute }
+  }
+
+  @items.retain(item => not has_left(room.tiles[item.square], @tick))
+  @tick += 1
+
+  var moved = List<Int>()
+  while @next_move(room, moved) is some((index, target)) {
+    moved.push(@items[index].id)
+    if @move(room, index, target) is some(copy_id) { moved.push(copy_id) }
+  }
+
+  @take_post(room, post)
+}
+
+// Whether a letter that's on this tile at this tick is gone by the next.
+pub fn has_left(tile: Tile, tick: Int) -> Bool {
+  tile is :floor | :tray(_) or (tile is :chute(_) and tick > 0)
+}
+
+// Finds the oldest letter that can still move in this tick, and the square that it's going to.
+fn Frame.next_move(self, room: Room, moved: [Int]) -> (Size, Square)? {
+  for index, item in @items {
+    if moved.has(item.id) { continue }
+    target = grid.neighbor(item.square, @exit_of(room, item)) else continue
+    if @is_open(room, target) { return (index, target) }
+  }
+
+  none
+}
+
+fn Frame.exit_of(self, room: Room, item: Item) -> Direction {
+  match room.tiles[item.square] {
+    :slot(facing) | :chute(facing) => facing
+    :piece(piece) => {
+      follows_arrow = match piece.part {
+        :belt | :stamper(_) => true
+        :flap(stamp) => item.letter.has(stamp)
+        :trip_flap => @raised_flaps.has(item.square)
+        :copier => item.is_fresh_copy
+      }
+
+      if follows_arrow { piece.facing } else { item.heading }
+    }
+    :floor | :crate | :tray(_) => item.heading
+  }
+}
+
+fn Frame.is_open(self, room: Room, square: Square) -> Bool {
+  @letter_on(square) is none and match room.tiles[square] {
+    :crate | :slot(_) => false
+    :chute(_) => @tick == ticks_back
+    :floor | :tray(_) | :piece(_) => true
+  }
+}
+
+// A piece does its work as the letter leaves it. If that makes a copy, this returns the copy's id.
+fn Frame.move(edit self, room: Room, index: Size, target: Square) -> Int? {
+  proved require @letter_on(target) is none
+
+  item = copy @items[index]
+  heading = @exit_of(room, item)
+  @items[index] = Item { ..item, square: target, heading, is_fresh_copy: false }
+
+  :piece(piece) = room.tiles[item.square] else return none
+  match piece.part {
+    :stamper(stamp) => @items[index].letter = item.letter.stamped(stamp)
+    :trip_flap => @trip(item.square)
+    :copier => if not item.is_fresh_copy { return @add(Item { ..item, is_fresh_copy: true }) }
+    :belt | :flap(_) => {}
+  }
+
+  none
+}
+
+fn Frame.trip(edit self, square: Square) {
+  if @raised_flaps.has(square) {
+    @raised_flaps.retain(other => other != square)
+  } else {
+    @raised_flaps.push(square)
+  }
+}
+
+fn Frame.take_post(edit self, room: Room, post: [Post]) {
+  next = post.get(@posted) else return
+  if next.tick > @tick or @letter_on(room.slot) is not none { return }
+  _ = @add(Item { id: 0, letter: next.letter, square: room.slot })
+  @posted += 1
+}
+
+// Gives the item an id of its own, and returns that.
+fn Frame.add(edit self, item: Item) -> Int {
+  proved require @letter_on(item.square) is none
+
+  @items.push(Item { ..item, id: @next_id })
+  @next_id += 1
+  @next_id - 1
+}
