@@ -1,13 +1,5 @@
+import ./helpers { at, plain, red, room_with }
 import ./letter { describe }
-import ./plan
-
-const plain = Letter {}
-const red = Letter { is_red: true }
-
-// The plan gives the top rows, and the rest is bare floor.
-fn room_with(top: Str) -> Room {
-  plan.room_of(top + " ..".repeat(grid.square_count - top.words().list().size))
-}
 
 fn seen_at(tick: Int, top: Str, post: [Post], emerging: Letter? = none) -> List<Text> {
   room = room_with(top)
@@ -15,8 +7,6 @@ fn seen_at(tick: Int, top: Str, post: [Post], emerging: Letter? = none) -> List<
   for _ in 0..tick { frame.advance(room, post) }
   frame.items.map(item => "{describe(item.letter)} on {grid.name(item.square)}")
 }
-
-fn at(tick: Int, letter: Letter) -> Post { Post { tick, letter } }
 
 test "a letter arrives on time, moves a square a tick, and is lost on bare floor" {
   top = "P> -> .. Cv"

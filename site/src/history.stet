@@ -1,0 +1,62 @@
+// A history is one whole day in the mail room, given a guess at what comes out of the chute.
+import ./frame { Frame, Post, ticks_back }
+import ./letter { Letter, Stamp }
+import ./room { Room, Tray }
+
+pub const closing_tick = 16
+
+pub data Delivery { tick: Int, tray: Tray, letter: Letter }
+
+// All that's said about a history is read from its frames, which are also what the page plays.
+pub type History { pub readonly room: Room, pub readonly frames: List<Frame> }
+  claim @frames.size == closing_tick + 1
+  claim every tick in 0..@frames.size { @frames[tick].tick == tick }
+
+pub fn History.new(room: Room, post: [Post], guess: Letter?) -> History {
+  claim result.emerged() == guess and result.room == room
+
+  var frame = Frame.first(room, post, guess)
+  var frames: List<Frame> = [frame]
+  for _ in 0..closing_tick {
+    frame.advance(room, post)
+    frames.push(frame)
+  }
+
+  History { room, frames }
+}
+
+pub fn History.emerged(self) -> Letter? { @frames[0].letter_on(@room.chute) }
+pub fn History.entered(self) -> Letter? { @frames[ticks_back].letter_on(@room.chute) }
+
+pub fn History.is_consistent(self) -> Bool {
+  // Either the chute is empty at tick 0 and at tick 10, or its two letters agree in every stamp.
+  claim result == match (@frames[0].letter_on(@room.chute), @frames[10].letter_on(@room.chute)) {
+    (none, none) => true
+    (some(early), some(late)) => every stamp: Stamp { early.has(stamp) == late.has(stamp) }
+    else => false
+  }
+
+  @entered() == @emerged()
+}
+
+// The earliest comes first.
+pub fn History.deliveries(self) -> List<Delivery> {
+  var found = List<Delivery>()
+  for frame in @frames {
+    for item in frame.items {
+      :tray(tray) = @room.tiles[item.square] else continue
+      found.push(Delivery { tick: frame.tick, tray, letter: item.letter })
+    }
+  }
+
+  found
+}
+
+// After this tick there's nothing more to watch. It's never before the hatch opens.
+pub fn History.last_busy_tick(self) -> Int {
+  for tick in reverse ticks_back + 1..=closing_tick {
+    if @frames[tick].items.any(item => not @frames[tick - 1].items.has(item)) { return tick }
+  }
+
+  ticks_back
+}
