@@ -1,0 +1,97 @@
+// Tries every letter that could come out of the chute, and decides whether a machine works.
+import ./frame { Post }
+import ./history { History }
+import ./letter { Letter, Stamp, candidates, could_emerge }
+import ./order { Complaint, Order, is_served }
+import ./room { Room }
+
+// One way that the day's post might turn out, and what's to be delivered if it does.
+pub data Mailbag { post: List<Post>, order: Order }
+
+pub type Outcome = contradiction | filled | unfilled(Complaint)
+pub data Trial { guess: Letter?, entered: Letter?, outcome: Outcome }
+pub type Verdict = solved | paradox | unfilled
+
+pub fn try_guess(room: Room, mailbag: Mailbag, guess: Letter?) -> Trial {
+  claim result.guess == guess
+  claim (result.outcome != :contradiction) == fits(room, mailbag, guess)
+  claim (result.outcome == :filled) == (fits(room, mailbag, guess) and fills(room, mailbag, guess))
+
+  history = History(room, mailbag.post, guess)
+  outcome: Outcome = if not history.is_consistent() {
+    :contradiction
+  } else if mailbag.order.complaint(history.deliveries()) is some(complaint) {
+    :unfilled(complaint)
+  } else {
+    :filled
+  }
+
+  Trial { guess, entered: history.entered(), outcome }
+}
+
+pub fn try_all(room: Room, mailbag: Mailbag, stamps: [Stamp]) -> List<Trial> {
+  claim result.map(trial => trial.guess) == candidates(stamps)
+
+  candidates(stamps).map(guess => try_guess(room, mailbag, guess))
+}
+
+pub fn judge(room: Room, mailbags: [Mailbag], stamps: [Stamp]) -> Verdict {
+  // A level is solved just when, for each mailbag, a consistent history exists and all of them fill
+  // the order.
+  claim (result == :solved) == every mailbag in mailbags {
+    has_history(room, mailbag, stamps) and every guess: Letter? {
+      if could_emerge(guess, stamps) and fits(room, mailbag, guess) { fills(room, mailbag, guess) }
+    }
+  }
+
+  claim (result == :paradox) == any mailbag in mailbags { not has_history(room, mailbag, stamps) }
+
+  // Nobody is congratulated on a machine that could leave the chute idle and the order unfilled.
+  claim every mailbag in mailbags {
+    if result == :solved and History(room, mailbag.post, none).entered() is none {
+      fills(room, mailbag, none)
+    }
+  }
+
+  verdicts = mailbags.map(mailbag => judge_mailbag(room, mailbag, stamps))
+  if verdicts.has(:paradox) { return :paradox }
+  if verdicts.has(:unfilled) { :unfilled } else { :solved }
+}
+
+pub fn judge_mailbag(room: Room, mailbag: Mailbag, stamps: [Stamp]) -> Verdict {
+  claim (result == :paradox) == not has_history(room, mailbag, stamps)
+  claim (result == :unfilled) == any guess: Letter? {
+    could_emerge(guess, stamps) and fits(room, mailbag, guess) and not fills(room, mailbag, guess)
+  }
+
+  guesses = candidates(stamps)
+  var verdict = Verdict.paradox
+  for at, guess in guesses {
+    invariant (verdict == :paradox) == every i in 0..at { not fits(room, mailbag, guesses[i]) }
+    invariant verdict != :unfilled and every i in 0..at {
+      if fits(room, mailbag, guesses[i]) { fills(room, mailbag, guesses[i]) }
+    }
+
+    match try_guess(room, mailbag, guess).outcome {
+      :contradiction => {}
+      :filled => verdict = :solved
+      :unfilled(_) => return :unfilled
+    }
+  }
+
+  verdict
+}
+
+// What goes into the chute is the very thing that was guessed to come out.
+spec fn fits(room: Room, mailbag: Mailbag, guess: Letter?) -> Bool {
+  History(room, mailbag.post, guess).entered() == guess
+}
+
+spec fn fills(room: Room, mailbag: Mailbag, guess: Letter?) -> Bool {
+  deliveries = History(room, mailbag.post, guess).deliveries()
+  is_served(:a, mailbag.order.a, deliveries) and is_served(:b, mailbag.order.b, deliveries)
+}
+
+spec fn has_history(room: Room, mailbag: Mailbag, stamps: [Stamp]) -> Bool {
+  any guess: Letter? { could_emerge(guess, stamps) and fits(room, mailbag, guess) }
+}
