@@ -30,6 +30,13 @@ pub fn Room.from_tiles(tiles: [Tile; square_count]) -> Room? {
   Room { tiles, chute, slot }
 }
 
+// A piece only ever goes on bare floor.
+pub fn Room.install(edit self, square: Square, piece: Piece) {
+  require @tiles[square] == :floor
+
+  @tiles[square] = :piece(piece)
+}
+
 pub fn Part.title(self) -> Text {
   match self {
     :belt => "belt"

@@ -1,0 +1,28 @@
+import ./helpers { room_with }
+
+const belt = Piece { part: :belt, facing: :east }
+const copier = Piece { part: :copier, facing: :south }
+
+fn empty() -> Machine { Machine(room_with("P> .. .. C> ->"), [:copier]) }
+
+test "pieces go on bare floor, and the fixtures stay put" {
+  var machine = empty()
+  expect machine.place(1, belt) is none
+  expect machine.place(each(0, 3, 4), copier) == :fixture
+  expect machine.remove(4) == :fixture
+  expect machine.room() == room_with("P> -> .. C> ->")
+}
+
+test "the last of a part can be turned, and comes back to stock when it's covered" {
+  var machine = empty()
+  expect machine.place(1, copier) is none
+  expect machine.place(2, copier) == :out_of_stock
+  expect machine.place(1, Piece { ..copier, facing: :west }) is none
+  expect machine.place(1, belt) is none
+  expect machine.spare(:copier) == 1
+}
+
+test "a part that the level doesn't stock is refused" {
+  var machine = empty()
+  expect machine.place(1, Piece { part: :stamper(:red), facing: :east }) == :out_of_stock
+}
