@@ -5,6 +5,11 @@ import ./letter { Stamp }
 pub type Part = belt | stamper(Stamp) | flap(Stamp) | trip_flap | copier
 pub data Piece { part: Part, facing: Direction }
 
+pub const every_part: List<Part> = [
+  :belt, :stamper(:reply), :stamper(:red), :stamper(:blue),
+  :flap(:reply), :flap(:red), :flap(:blue), :trip_flap, :copier,
+]
+
 pub table Tray | label: Str {
   a            | "A"
   b            | "B"

@@ -1,0 +1,146 @@
+import ./letter { could_emerge }
+
+// A solution to each level, with as few pieces as is known to be possible.
+const solutions: List<Text> = [
+  // Yesterday’s Post
+  """
+    .. .. .. .. .. .. .. ## ##
+    P> -> -> -> -v .. .. .. ##
+    .. .. .. .. C> -> -> -v ..
+    .. .. .. .. .. .. .. TA ..
+    ## ## .. .. .. .. .. .. ..
+    """,
+  // By Return of Post
+  """
+    .. .. .. ## .. .. .. .. ##
+    .. P> -v ## .. .. .. .. ..
+    .. .. -v ## -> C> TA .. ..
+    .. .. -> Y> -^ .. .. .. ..
+    ## .. .. .. .. .. .. ## ##
+    """,
+  // Sorted in Advance
+  """
+    ## ## .. .. .. Y> TA .. ..
+    .. .. .. .. -> -^ .. .. ..
+    P> -> -> C> r^ -v ## .. ##
+    .. .. .. .. .. -> -v .. ..
+    ## .. .. .. .. .. TB .. ..
+    """,
+  // Jumping the Queue
+  """
+    ## .. .. .. .. .. .. .. ##
+    .. .. -> -> -> C> -> TA ..
+    .. P> t^ -v ## .. .. .. ..
+    .. .. .. -> -> -> -> TB ..
+    ## ## .. .. .. .. .. .. ..
+    """,
+  // The Grandfather Letter
+  """
+    ## ## .. .. .. .. .. .. ##
+    ## .. .. ## Cv -< .. .. ..
+    .. .. .. P> tv -^ .. .. ..
+    .. .. .. ## t^ .. .. .. ..
+    ## .. .. .. TA .. .. ## ##
+    """,
+  // The Forecast
+  """
+    ## .. .. .. .. .. .. .. ##
+    .. .. .. -> Cv .. .. .. ..
+    .. P> -> r^ tv -> TB .. ..
+    .. .. .. .. r< .. .. .. ..
+    ## ## .. .. TA .. .. .. ##
+    """,
+  // Carbon Copy
+  """
+    .. .. .. .. .. .. .. ## ##
+    ## .. TB .. .. .. .. .. ..
+    .. Yv c^ -< C< -< -< B< P<
+    .. TA .. .. .. .. .. .. ..
+    .. .. .. .. .. ## .. .. ##
+    """,
+  // Uninvited Guests
+  """
+    ## .. .. .. .. .. .. .. ##
+    .. .. .. -v -< .. .. .. ..
+    P> -> -> C> c^ -> R> B> TA
+    .. .. .. .. .. .. .. .. ..
+    ## ## .. .. .. .. .. .. ##
+    """,
+  // The Reply Nobody Wrote
+  """
+    ## .. .. .. .. .. .. .. ##
+    .. .. .. .. Cv -< .. .. ..
+    .. P> -> y> c< -^ .. .. ..
+    .. .. .. .. -> -> tv -v ..
+    ## .. .. .. .. .. .. TA ##
+    """,
+  // Out of the Blue
+  """
+    ## .. .. .. .. .. .. .. ##
+    .. Rv bv r^ -< .. .. .. ..
+    P> -> -> C> c^ -> -> -> TA
+    .. .. .. .. .. .. .. .. ..
+    ## ## .. .. .. .. .. .. ..
+    """,
+  // Only If Asked
+  """
+    ## .. .. yv -< .. .. .. ##
+    .. .. .. -> t^ Cv .. .. ..
+    .. .. P> -^ -^ c< .. .. ..
+    .. .. .. .. .. -> TA .. ..
+    ## ## .. .. .. .. .. .. ##
+    """,
+  // After Hours
+  """
+    .. .. .. .. .. .. .. .. TA
+    .. .. .. .. .. .. .. .. -^
+    P> -v .. .. C> .. .. .. -^
+    .. -> -> -> -> -> -> tv -^
+    .. .. .. .. .. .. .. -> TB
+    """,
+]
+
+test "every level can be solved at par" {
+  expect solutions.size == all.size
+  for index, level in all {
+    machine = level.machine_from(solutions[index])
+    expect (level.id, level.verdict_on(machine)) == (level.id, :solved)
+    expect machine.pieces.size == level.par
+  }
+}
+
+test "no level is solved before the player has touched it" {
+  expect all.all(level => level.verdict_on(level.first_machine()) != :solved)
+  expect grandfather_letter.verdict_on(grandfather_letter.first_machine()) == :paradox
+}
+
+test "the hint for the reply that nobody wrote leads to a solution" {
+  machine = nobody_wrote.machine_from("""
+    ## .. .. .. .. .. .. .. ##
+    .. .. .. .. Cv -< .. .. ..
+    .. P> -> -> tv -^ .. .. ..
+    .. .. .. .. y> c^ -> -v ..
+    ## .. .. .. .. .. .. TA ##
+    """)
+  expect nobody_wrote.verdict_on(machine) == :solved
+}
+
+// Otherwise a letter that the machine really can send back would never be tried.
+test "a level lists every stamp that its post has or its stampers can add" {
+  for level in all {
+    for mailbag in level.mailbags {
+      expect mailbag.post.all(post => could_emerge(post.letter, level.stamps))
+    }
+
+    var parts = copy level.stock
+    for tile in level.empty_machine().fixtures.tiles {
+      if tile is :piece(piece) { parts.push(piece.part) }
+    }
+
+    for part in parts {
+      if part is :stamper(stamp) { expect level.stamps.has(stamp) }
+    }
+  }
+}
+
+test "no two levels share an id" { expect Set.of(all.map(level => level.id)).size == all.size }
