@@ -1,0 +1,56 @@
+// The slip of paper that says what a level asks for.
+import ./envelope { EnvelopeIcon }
+import ./inquiry { Mailbag }
+import ./letter { Letter, describe }
+import ./level { Level }
+import ./room { Tray }
+
+pub view OrderSlip(level: Level, number: Int) {
+  live tiles = level.empty_machine().fixtures.tiles
+  live trays = Tray.all.filter(tray => @tiles.has(:tray(tray)))
+
+  <section class="slip light" aria-label="The order">
+    <p class="serial">"Order no. {number}"</p>
+    <h2>{level.title}</h2>
+    <p class="story">{level.story}</p>
+    for index, mailbag in level.mailbags key index {
+      <div class="mailbag">
+        if level.mailbags.size > 1 { <h3>"Mailbag {index + 1}"</h3> }
+        <Terms mailbag={mailbag} trays={@trays}/>
+      </div>
+    }
+    <details key={level.id}>
+      <summary>"Ask the old clerk"</summary>
+      <p>{level.hint}</p>
+    </details>
+  </section>
+}
+
+view Terms(mailbag: Mailbag, trays: [Tray]) {
+  <ul>
+    if mailbag.post.is_empty() { <Term place="Post" contents={none} time="all day"/> }
+    for post in mailbag.post key post.tick {
+      <Term place="Post" contents={post.letter} time="at tick {post.tick}"/>
+    }
+    for tray in trays {
+      if mailbag.order.wish_for(tray) is some(wish) {
+        <Term
+          place="Tray {tray.label}"
+          contents={wish.letter}
+          time="by tick {wish.by_tick}"
+          class="wanted"
+        />
+      } else {
+        <Term place="Tray {tray.label}" contents={none} time="all day" class="wanted"/>
+      }
+    }
+  </ul>
+}
+
+view Term(place: Str, contents: Letter?, time: Str, ...li) {
+  <li ...>
+    <b>"{place} "</b>
+    <EnvelopeIcon contents={contents}/>
+    <span>"{describe(contents)} " <i>{time}</i></span>
+  </li>
+}
