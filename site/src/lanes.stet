@@ -18,7 +18,7 @@ pub fn lanes_on(room: Room, square: Square) -> List<Lane> {
 }
 
 // Whether the square behind this one could send a letter onto it with this heading.
-fn is_fed(room: Room, square: Square, heading: Direction) -> Bool {
+pub fn is_fed(room: Room, square: Square, heading: Direction) -> Bool {
   behind = grid.neighbor(square, grid.opposite(heading)) else return false
   match room.tiles[behind] {
     :slot(facing) | :chute(facing) => facing == heading

@@ -1,0 +1,90 @@
+// What a click or a drag does to a machine.
+import ./grid { Direction, Square }
+import ./lanes { can_be_crossed, is_fed }
+import ./machine { Machine, Refusal }
+import ./room { Part, Piece }
+
+pub type Tool = lay(Part) | eraser
+
+data Step { from: Square, heading: Direction, to: Square }
+
+pub type Stroke { tool: Tool, start: Square, steps: List<Step> = [], has_moved: Bool = false }
+
+pub fn Stroke.new(tool: Tool, start: Square) -> Stroke { Stroke { tool, start } }
+
+pub fn Stroke.end(self) -> Square { @steps.last()?.to else @start }
+
+// A quick pointer skips squares, so this fills them in. Going back along the stroke shortens it.
+pub fn Stroke.extend_to(edit self, target: Square) {
+  while @end() != target {
+    from = @end()
+    heading = toward(from, target)
+    to = grid.neighbor(from, heading) else panic("there's a wall between two squares")
+    @has_moved = true
+    if @steps.last()?.from == to {
+      _ = @steps.pop()
+    } else {
+      @steps.push(Step { from, heading, to })
+    }
+  }
+}
+
+fn toward(from: Square, to: Square) -> Direction {
+  across = grid.column_of(to) - grid.column_of(from)
+  down = grid.row_of(to) - grid.row_of(from)
+  if across.abs() >= down.abs() {
+    return if across > 0 { :east } else { :west }
+  }
+
+  if down > 0 { :south } else { :north }
+}
+
+// Belts and the eraser can be dragged over fixtures, so those drags are never refused.
+pub fn Stroke.apply(self, edit machine: Machine) -> Refusal? {
+  if not @has_moved { return tap(edit machine, @tool, @start) }
+  if @steps.is_empty() { return none }
+  match @tool {
+    :lay(:belt) => lay_belts(edit machine, @steps)
+    :lay(part) => return machine.place(@start, Piece { part, facing: toward(@start, @end()) })
+    :eraser => {
+      _ = machine.remove(@start)
+      for step in @steps { _ = machine.remove(step.to) }
+    }
+  }
+
+  none
+}
+
+fn tap(edit machine: Machine, tool: Tool, square: Square) -> Refusal? {
+  :lay(part) = tool else return machine.remove(square)
+  piece = match machine.pieces.get(square) {
+    some(there) if part == :belt or part == there.part => Piece {
+      ..there,
+      facing: grid.clockwise(there.facing),
+    }
+    else => fitted(machine, square, part)
+  }
+
+  machine.place(square, piece)
+}
+
+// A new piece goes with the flow, but one that forks has to point off to the side to be of use.
+fn fitted(machine: Machine, square: Square, part: Part) -> Piece {
+  room = machine.room()
+  flow = Direction.all.first_where(heading => is_fed(room, square, heading)) else :east
+  piece = Piece { part, facing: machine.pieces.get(square)?.facing else flow }
+  is_useless = can_be_crossed(piece) and piece.facing == flow
+  if is_useless { Piece { part, facing: grid.clockwise(flow) } } else { piece }
+}
+
+// Belts and stampers turn to follow the drag. Forks keep their aim, and so does the piece that the
+// drag ends on, which lets one line join another.
+fn lay_belts(edit machine: Machine, steps: [Step]) {
+  for step in steps {
+    piece = Piece { part: machine.pieces.get(step.from)?.part else :belt, facing: step.heading }
+    if not can_be_crossed(piece) { _ = machine.place(step.from, piece) }
+    if not machine.pieces.has(step.to) {
+      _ = machine.place(step.to, Piece { ..piece, part: :belt })
+    }
+  }
+}

@@ -1,0 +1,49 @@
+import ./helpers { room_with }
+
+fn empty() -> Machine {
+  Machine(room_with("P> .. .. .. C>"), [:stamper(:red), :flap(:red)])
+}
+
+fn drag(edit machine: Machine, tool: Tool, squares: [Square]) {
+  var stroke = Stroke(tool, squares[0])
+  for square in squares { stroke.extend_to(square) }
+  expect stroke.apply(edit machine) is none
+}
+
+test "a drag lays belts on the squares that it skipped, and leaves fixtures alone" {
+  var machine = empty()
+  drag(edit machine, :lay(:belt), [0, 5])
+  expect machine.room() == room_with("P> -> -> -> C> ->")
+}
+
+test "going back along a drag takes its belts up again" {
+  var machine = empty()
+  drag(edit machine, :lay(:belt), [1, 3, 1])
+  expect machine == empty()
+  drag(edit machine, :lay(:belt), [1, 3, 2, 11])
+  expect machine.room() == room_with("P> -> -v .. C> .. .. .. .. .. .. -v")
+}
+
+test "a drag turns a stamper, but not a flap or the belt that it ends on" {
+  var machine = empty()
+  drag(edit machine, :lay(:stamper(:red)), [1, 10])
+  drag(edit machine, :lay(:flap(:red)), [2, 11])
+  _ = machine.place(3, Piece { part: :belt, facing: :north })
+  drag(edit machine, :lay(:belt), [0, 3])
+  expect machine.room() == room_with("P> R> rv -^ C>")
+}
+
+test "a click lays a flap across the flow, and another turns it" {
+  var machine = empty()
+  drag(edit machine, :lay(:flap(:red)), [1])
+  expect machine.room() == room_with("P> rv .. .. C>")
+  drag(edit machine, :lay(each(Part.belt, Part.flap(:red))), [1])
+  expect machine.room() == room_with("P> r< .. .. C>")
+}
+
+test "the eraser takes up all that it passes over" {
+  var machine = empty()
+  drag(edit machine, :lay(:belt), [0, 5])
+  drag(edit machine, :eraser, [2, 5])
+  expect machine.room() == room_with("P> -> .. .. C>")
+}
