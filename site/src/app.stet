@@ -1,11 +1,12 @@
 // The Yesterday Mail Chute, a puzzle about a mail room whose chute delivers into the past.
 import widgets/tabs
+import widgets/toasts
+import widgets/tooltips
+import ./board { Board }
 import ./levels
 import ./order_slip { OrderSlip }
-import ./room_art { RoomArt }
-
-var level_index = 0
-live level = levels.all[@level_index]
+import ./toolbox { Toolbox }
+import ./workshop
 
 view Page() {
   <div class="office dark">
@@ -15,10 +16,12 @@ view Page() {
     </header>
     <main>
       <tabs.Panel id="orders" class="desk">
-        <OrderSlip level={@level} number={@level_index + 1}/>
-        <div class="bench"><RoomArt machine={@level.first_machine()}/></div>
+        <OrderSlip level={workshop.level} number={workshop.level_index + 1}/>
+        <div class="bench"><Toolbox/><Board/></div>
       </tabs.Panel>
     </main>
+    <toasts.ToastList/>
+    <tooltips.Tooltips/>
   </div>
 }
 
@@ -27,8 +30,8 @@ view LevelTabs() {
     id="orders"
     aria-label="Orders"
     items={List.filled_by(levels.all.size, index => Int(index))}
-    selected={@level_index}
-    on.select={@level_index = value}
+    selected={workshop.level_index}
+    on.select={workshop.open_level(value)}
   >
     view label(index) { <span class="sr-only">"Order "</span> "{index + 1}" }
   </tabs.Tabs>

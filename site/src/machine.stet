@@ -44,8 +44,6 @@ pub fn Machine.remove(edit self, square: Square) -> Refusal? {
   none
 }
 
-pub fn Machine.clear(edit self) { @pieces = Map() }
-
 // The room with the player's pieces in it.
 pub fn Machine.room(self) -> Room {
   claim every square in 0..square_count { result.tiles[square] == @tile_at(square) }

@@ -3,8 +3,16 @@ import ./grid { Direction, Square }
 import ./lanes { can_be_crossed, is_fed }
 import ./machine { Machine, Refusal }
 import ./room { Part, Piece }
+import ./words { capitalized }
 
 pub type Tool = lay(Part) | eraser
+
+pub fn Tool.title(self) -> Text {
+  match self {
+    :lay(part) => capitalized(part.title())
+    :eraser => "Eraser"
+  }
+}
 
 data Step { from: Square, heading: Direction, to: Square }
 

@@ -1,0 +1,24 @@
+.frame {
+  position: relative;
+  border: 6px solid #4a3521;
+  border-radius: 8px;
+  outline: 1px solid #8a6b35;
+  box-shadow: 0 10px 30px #0008;
+}
+
+.squares {
+  position: absolute;
+  inset: 0;
+  display: grid;
+  grid-template: repeat(5, minmax(0, 1fr)) / repeat(9, minmax(0, 1fr));
+  box-shadow: inset 0 0 50px #0006;
+  touch-action: none;
+  user-select: none;
+}
+
+button { width: 100%; height: 100%; min-width: 0; min-height: 0; padding: 0; border-radius: 6px; background: none; cursor: crosshair; }
+button:focus-visible { outline: 3px solid var(--chalk); outline-offset: -3px; }
+
+@media (hover: hover) {
+  button:hover { background: #fff2; }
+}

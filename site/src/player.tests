@@ -1,0 +1,27 @@
+// What a player does on the page. Squares go by names such as "C2".
+import test_tabs { BrowserTab, css }
+
+pub fn square(name: Str) -> Text { css(".squares [aria-label^={name}]") }
+
+pub fn standing_on(tab: BrowserTab, name: Str) -> Text {
+  tab.name_of(square(name)).strip_prefix("{name}, ") else panic("a square's label has another form")
+}
+
+// Presses on the first square and moves through the rest, but doesn't let go.
+pub fn hold_along(tab: BrowserTab, route: Str) {
+  for index, name in route.words().list() {
+    tab.point_at(square(name), 15.0, 15.0)
+    if index == 0 { tab.pointer_down() }
+  }
+}
+
+pub fn drag_along(tab: BrowserTab, route: Str) {
+  hold_along(tab, route)
+  tab.pointer_up()
+}
+
+// Lays pieces with the keyboard, which needs no layout and so is quicker to test.
+pub fn lay(tab: BrowserTab, start: Str, arrows: Str) {
+  tab.focus(square(start))
+  for arrow in arrows.words() { tab.press("shift+{arrow}") }
+}

@@ -1,0 +1,91 @@
+// The row of tools above the board, and a line about the one that's in hand.
+import icons { Icon }
+import ./room { Part, Piece }
+import ./lanes { Lane }
+import ./stroke { Tool }
+import ./tile_art { Conveyor, PieceArt }
+import ./workshop
+
+pub view Toolbox() {
+  <div class="toolbox">
+    <div class="tools" role="group" aria-label="Tools" class.crowded={workshop.parts.size > 5}>
+      for part in workshop.parts key part.title() {
+        <ToolButton tool={:lay(part)}>
+          <PartIcon part={part}/>
+          if workshop.machine.spare(part) is some(count) {
+            <span class="spare" class.gone={count == 0}>"{count}"</span>
+          }
+        </ToolButton>
+      }
+      <ToolButton tool={:eraser}>
+        <span class="eraser"><Icon name={icons.eraser}/></span>
+      </ToolButton>
+    </div>
+    <div class="edits">
+      <button
+        class="ghost icon"
+        aria-label="Undo"
+        data-tip="Undo"
+        disabled={not workshop.can_undo}
+        on.click={workshop.undo_edit()}
+      >
+        <Icon name={icons.undo_2}/>
+      </button>
+      <button
+        class="ghost icon"
+        aria-label="Redo"
+        data-tip="Redo"
+        disabled={not workshop.can_redo}
+        on.click={workshop.redo_edit()}
+      >
+        <Icon name={icons.redo_2}/>
+      </button>
+      <button
+        class="ghost icon"
+        aria-label="Clear the floor"
+        data-tip="Clear the floor"
+        disabled={workshop.machine.pieces.size == 0}
+        on.click={workshop.clear()}
+      >
+        <Icon name={icons.trash_2}/>
+      </button>
+    </div>
+  </div>
+  <p class="advice">{advice(workshop.tool)}</p>
+}
+
+view ToolButton(tool: Tool, children: view()) {
+  <button
+    class="plain tool"
+    aria-label={tool.title()}
+    aria-pressed={tool == workshop.tool}
+    on.click={workshop.pick(tool)}
+  >
+    children()
+    <span class="name">{tool.title()}</span>
+  </button>
+}
+
+pub view PartIcon(part: Part) {
+  <svg viewBox="-50 -40 100 80" aria-hidden="true">
+    if part == :belt { <Conveyor lanes={[Lane { from: :east, to: :east }]}/> }
+    <PieceArt piece={Piece { part, facing: :east }}/>
+  </svg>
+}
+
+pub fn advice(tool: Tool) -> Text {
+  :lay(part) =
+    tool else return "Click or drag to take pieces up. A right click does that with any tool."
+  match part {
+    :belt => "Drag across the floor to lay belts, and click any piece to turn it."
+    :stamper(:reply) =>
+      "The reply stamper turns a question into a reply, and passes it along its arrow."
+    :stamper(stamp) => "The {stamp.name} stamper gives each letter a {stamp.name} stamp, and passes it along its arrow."
+    :flap(:reply) =>
+      "The reply flap sends replies the way that it points. Questions go straight on."
+    :flap(stamp) => "The {stamp.name} flap sends letters with a {stamp.name} stamp the way that it points. Others go straight on."
+    :trip_flap => "The trip flap lets one letter go straight on, sends the next the way that it points, and so on."
+    :copier =>
+      "The copier lets a letter go straight on, and sends a copy along its arrow a tick later."
+  }
+}

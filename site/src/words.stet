@@ -1,0 +1,3 @@
+pub fn capitalized(text: Str) -> Text { text[..1].upper_ascii() + text[1..] }
+
+expect capitalized("a red reply") == "A red reply"
