@@ -49,8 +49,8 @@ h1 em { color: var(--time); }
 .office .desk {
   display: grid;
   grid-template:
-    "order bench findings" auto
-    "order tracks findings" 1fr
+    "order bench inquest" auto
+    "order tracks inquest" 1fr
     / 17.5rem minmax(0, 1fr) 17.5rem;
   gap: 0.7rem 1rem;
   align-items: start;
@@ -58,6 +58,7 @@ h1 em { color: var(--time); }
   padding: 0;
 }
 .bench { grid-area: bench; }
+.inquest { grid-area: inquest; display: flex; flex-direction: column; gap: 0.7rem; }
 
 @media (prefers-reduced-motion: reduce) {
   * { animation-duration: 0s !important; transition: none !important; }

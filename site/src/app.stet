@@ -3,6 +3,7 @@ import widgets/tabs
 import widgets/toasts
 import widgets/tooltips
 import ./board { Board }
+import ./findings { Findings, StartButton, VerdictCard }
 import ./levels
 import ./order_slip { OrderSlip }
 import ./toolbox { Toolbox }
@@ -18,6 +19,7 @@ view Page() {
       <tabs.Panel id="orders" class="desk">
         <OrderSlip level={workshop.level} number={workshop.level_index + 1}/>
         <div class="bench"><Toolbox/><Board/></div>
+        <div class="inquest"><StartButton/><VerdictCard/><Findings/></div>
       </tabs.Panel>
     </main>
     <toasts.ToastList/>

@@ -6,6 +6,8 @@
   box-shadow: 0 10px 30px #0008;
 }
 
+.frame.playing { --belts: running; --glide: 400ms; }
+
 .squares {
   position: absolute;
   inset: 0;

@@ -1,5 +1,6 @@
 // The mail room as something to build in. A clear button lies over each square of the picture.
 import ./grid { Direction, Square, square_count }
+import ./playback
 import ./room_art { RoomArt }
 import ./stroke { Stroke }
 import ./workshop
@@ -12,8 +13,8 @@ var cursor: Square = square_count / 2
 pub view Board() {
   live room = workshop.machine.room()
 
-  <div class="frame">
-    <RoomArt machine={workshop.preview}/>
+  <div class="frame" class.playing={playback.is_playing}>
+    <RoomArt machine={workshop.preview} history={playback.on_stage} tick={playback.tick}/>
     <div
       class="squares"
       role="group"

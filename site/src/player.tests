@@ -1,5 +1,5 @@
 // What a player does on the page. Squares go by names such as "C2".
-import test_tabs { BrowserTab, css }
+import test_tabs { BrowserTab, becomes_true, css }
 
 pub fn square(name: Str) -> Text { css(".squares [aria-label^={name}]") }
 
@@ -25,3 +25,11 @@ pub fn lay(tab: BrowserTab, start: Str, arrows: Str) {
   tab.focus(square(start))
   for arrow in arrows.words() { tab.press("shift+{arrow}") }
 }
+
+// Starts the machine, and waits until the verdict is in and the first history is at tick 0.
+pub fn start(tab: BrowserTab) {
+  tab.click("Start the machine")
+  expect becomes_true(5s, () => tab.count(css(".stamped")) == 1)
+}
+
+pub fn verdict(tab: BrowserTab) -> List<Text> { tab.texts(css(".verdict > h2, .verdict > p")) }

@@ -1,4 +1,8 @@
 // The picture of the whole mail room.
+import ./envelope { Envelope }
+import ./frame { Frame, Item, ticks_back }
+import ./history { History }
+import ./room { Tile }
 import ./grid { Square, square_count }
 import ./lanes { lanes_on }
 import ./machine { Machine }
@@ -6,8 +10,13 @@ import ./tile_art { Bolts, Chute, Conveyor, Crate, PieceArt, Slot, TrayArt }
 
 const square_size = 100
 
-pub view RoomArt(machine: Machine) {
+pub view RoomArt(machine: Machine, history: History?, tick: Int) {
   live room = machine.room()
+  live raised_flaps: List<Square> = if history is some(shown) {
+    shown.frames[tick].raised_flaps
+  } else {
+    []
+  }
 
   <svg viewBox="0 0 {grid.columns * square_size} {grid.rows * square_size}" aria-hidden="true">
     for square in 0..square_count {
@@ -24,13 +33,48 @@ pub view RoomArt(machine: Machine) {
           :floor => {}
           :crate => <Crate/>
           :slot(facing) => <Slot facing={facing}/>
-          :chute(facing) => <Chute facing={facing} lamps_lit={0}/>
+          :chute(facing) => <Chute
+            facing={facing}
+            lamps_lit={if tick <= ticks_back { tick } else { 0 }}
+          />
           :tray(tray) => <TrayArt tray={tray}/>
-          :piece(piece) => <PieceArt piece={piece}/>
+          :piece(piece) => <PieceArt piece={piece} is_raised={@raised_flaps.has(square)}/>
         }
       </g>
     }
+    if history is some(shown) { <Letters history={shown} tick={tick}/> }
   </svg>
+}
+
+view Letters(history: History, tick: Int) {
+  live deliveries = history.deliveries()
+
+  for index, delivery in @deliveries if delivery.tick < tick key index {
+    square = history.room.tiles.find(:tray(delivery.tray)) else continue
+    <g class="delivered" transform={centered_on(square)}><Envelope contents={delivery.letter}/></g>
+  }
+
+  // At tick 0 a new history may just have begun, whose letters shouldn't glide in from the last
+  // one.
+  <g class.gliding={tick > 0}>
+    for item in history.frames[tick].items {
+      <MovingLetter item={item} tile={history.room.tiles[item.square]} tick={tick}/>
+    }
+  </g>
+}
+
+view MovingLetter(item: Item, tile: Tile, tick: Int) {
+  <g class="letter" style.translate="{center_x(item.square)}px {center_y(item.square)}px">
+    <g
+      class.traveler={item.is_from_chute}
+      class.emerging={tile is :chute(_) and tick == 0}
+      class.entering={tile is :chute(_) and tick > 0}
+      class.arriving={tile is :slot(_)}
+      class.falling={tile == :floor}
+    >
+      <Envelope contents={item.letter}/>
+    </g>
+  </g>
 }
 
 fn center_x(square: Square) -> Int { grid.column_of(square) * square_size + square_size / 2 }

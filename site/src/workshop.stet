@@ -4,6 +4,7 @@ import widgets/toasts
 import ./grid { Square }
 import ./levels
 import ./machine { Machine, Refusal }
+import ./playback
 import ./room { every_part }
 import ./stroke { Stroke, Tool }
 
@@ -26,6 +27,7 @@ pub live preview = if @drag is some(drag) { after(drag.stroke).0 } else { @machi
 
 pub fn open_level(index: Int) {
   if index == @level_index { return }
+  playback.stop()
   @level_index = index
   @machine = @level.first_machine()
   @tool = :lay(:belt)
@@ -54,8 +56,14 @@ pub fn apply(stroke: Stroke) {
 }
 
 pub fn clear() { commit(@level.empty_machine()) }
-pub fn undo_edit() { @edits.undo(edit @machine) }
-pub fn redo_edit() { @edits.redo(edit @machine) }
+
+pub fn undo_edit() {
+  if @edits.undo(edit @machine) { note_change() }
+}
+
+pub fn redo_edit() {
+  if @edits.redo(edit @machine) { note_change() }
+}
 
 fn after(stroke: Stroke) -> (Machine, Refusal?) {
   var changed = @machine
@@ -67,7 +75,10 @@ fn commit(changed: Machine) {
   if changed == @machine { return }
   @edits.record(@machine)
   @machine = changed
+  note_change()
 }
+
+fn note_change() { playback.stop() }
 
 table excuse(refusal: Refusal) -> Str {
   :fixture      => "That’s bolted to the floor."

@@ -1,0 +1,109 @@
+// The start button, the verdict, and the list of what was tried.
+import icons { Icon }
+import ./envelope { EnvelopeIcon }
+import ./inquiry { Outcome, Verdict }
+import ./letter { Letter, candidates, describe }
+import ./levels
+import ./playback
+import ./report { Finding, Report }
+import ./words { capitalized }
+import ./workshop
+
+pub view StartButton() {
+  <button class="primary start" on.click={playback.start()}>
+    <Icon name={icons.power}/>
+    "Start the machine"
+  </button>
+}
+
+pub view VerdictCard() {
+  <div class="verdict" role="status">
+    if playback.is_trying {
+      <h2>"Trying each letter…"</h2>
+    } else if playback.report is some(report) {
+      <Ruling report={report}/>
+    } else {
+      <h2>"What will come out?"</h2>
+      <p>
+        "Whatever enters the chute at tick 10 comes out at tick 0. "
+        "Each possibility below is tried, and fits only if the very same thing goes in."
+      </p>
+    }
+  </div>
+}
+
+view Ruling(report: Report) {
+  <h2 class="stamped {report.verdict.name}">{headline(report.verdict)}</h2>
+  <p>{report.explanation()}</p>
+  if report.verdict == :solved and workshop.level_index + 1 < levels.all.size {
+    <button on.click={workshop.open_level(workshop.level_index + 1)}>
+      "Next order"
+      <Icon name={icons.arrow_right}/>
+    </button>
+  }
+}
+
+table headline(verdict: Verdict) -> Str {
+  :solved   => "Delivered"
+  :paradox  => "Paradox"
+  :unfilled => "Order not filled"
+}
+
+pub view Findings() {
+  live revealed: List<Finding> = if playback.report is some(report) {
+    report.findings[..playback.tried]
+  } else {
+    []
+  }
+
+  <section class="findings" aria-label="Histories">
+    for mailbag in 0..workshop.level.mailbags.size {
+      <h3>
+        <span>"Out"</span>
+        <span>"In"</span>
+        if workshop.level.mailbags.size > 1 { "Mailbag {mailbag + 1}" } else { "History" }
+      </h3>
+      for guess in candidates(workshop.level.stamps) key describe(guess) {
+        match @revealed.first_where(it => it.mailbag == mailbag and it.trial.guess == guess) {
+          some(finding) => <TriedRow finding={finding}/>
+          none => <UntriedRow guess={guess}/>
+        }
+      }
+    }
+  </section>
+}
+
+view UntriedRow(guess: Letter?) {
+  <div class="finding untried">
+    <EnvelopeIcon contents={guess}/>
+    <span class="outcome">{capitalized(describe(guess))}</span>
+  </div>
+}
+
+view TriedRow(finding: Finding) {
+  live trial = finding.trial
+  live letters = "{capitalized(describe(@trial.guess))} out, {describe(@trial.entered)} in"
+
+  <button
+    class="plain finding"
+    class.solved={@trial.outcome == :filled}
+    class.unfilled={@trial.outcome is :unfilled(_)}
+    aria-label="{@letters}: {summary(@trial.outcome)}"
+    aria-pressed={playback.scene?.finding == finding}
+    data-tip={@letters}
+    on.click={playback.play(finding.scenes())}
+  >
+    <EnvelopeIcon contents={@trial.guess}/>
+    <b class.paradox={not finding.fits()}>
+      if finding.fits() { "=" } else { "≠" }
+    </b>
+    <EnvelopeIcon contents={@trial.entered}/>
+    <span class="outcome">{summary(@trial.outcome)}</span>
+  </button>
+}
+
+table summary(outcome: Outcome) -> Str {
+  :contradiction => "Contradiction"
+  :filled        => "Fits, and delivers"
+  :unfilled(_)   => "Fits, but fails the order"
+}

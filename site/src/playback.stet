@@ -1,0 +1,99 @@
+// A started machine: the candidates are tried one by one, and then its histories are played.
+import ./history { History, closing_tick }
+import ./letter { Letter }
+import ./report { Finding, Report, Scene }
+import ./workshop
+
+const time_to_try = 140ms
+const tick_time = 480ms
+const pause_between_scenes = 900ms
+
+pub var report: Report? = none
+
+// How many of the report's findings have been shown so far.
+pub var tried = 0
+pub var tick = 0
+pub var is_playing = false
+var reel: List<Scene> = []
+var scene_index = 0
+
+// This changes whenever a reel is put on, even the same one again, which restarts the clock.
+var reels_played = 0
+
+pub live is_trying = @report is some(report) and @tried < report.findings.size
+pub live scene: Scene? = @reel.get(@scene_index)
+pub live upper = @scene.map(shown => history_of(shown.finding, shown.finding.trial.guess))
+pub live lower = @scene.map(shown => history_of(shown.finding, shown.finding.trial.entered))
+pub live on_stage = if @scene?.track == :lower { @lower } else { @upper }
+
+fn history_of(finding: Finding, guess: Letter?) -> History {
+  History(workshop.machine.room(), workshop.level.mailbags[finding.mailbag].post, guess)
+}
+
+pub action start() {
+  restart if running
+
+  rewind()
+  found = Report(workshop.level, workshop.machine)
+  @report = found
+  while @is_trying {
+    await sleep(time_to_try)
+    @tried += 1
+  }
+
+  play(found.reel())
+}
+
+// The workshop calls this whenever the machine changes, so a report is never out of date.
+pub fn stop() {
+  start.stop()
+  rewind()
+}
+
+fn rewind() {
+  @report = none
+  @tried = 0
+  @reel = []
+  @tick = 0
+  @is_playing = false
+}
+
+pub fn play(scenes: [Scene]) {
+  @reel = scenes
+  @reels_played += 1
+  @scene_index = 0
+  @tick = 0
+  @is_playing = true
+}
+
+pub fn toggle_pause() {
+  history = @on_stage else return
+  is_over = @tick >= history.last_busy_tick() and @scene_index == @reel.size - 1
+  if is_over and not @is_playing { play(copy @reel) } else { @is_playing = not @is_playing }
+}
+
+pub fn seek(wanted: Int) {
+  if @scene is none { return }
+  @is_playing = false
+  @tick = wanted.clamp(0, closing_tick)
+}
+
+task run_clock {
+  run while @is_playing
+  restart on @reels_played, @scene_index
+
+  loop {
+    await sleep(tick_time)
+    history = @on_stage else return
+    if @tick >= history.last_busy_tick() { break }
+    @tick += 1
+  }
+
+  if @scene_index + 1 < @reel.size {
+    await sleep(pause_between_scenes)
+    @scene_index += 1
+    @tick = 0
+  } else {
+    @is_playing = false
+  }
+}
