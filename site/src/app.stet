@@ -7,6 +7,7 @@ import ./findings { Findings, StartButton, VerdictCard }
 import ./levels
 import ./order_slip { OrderSlip }
 import ./toolbox { Toolbox }
+import ./tracks { Tracks }
 import ./workshop
 
 view Page() {
@@ -20,6 +21,7 @@ view Page() {
         <OrderSlip level={workshop.level} number={workshop.level_index + 1}/>
         <div class="bench"><Toolbox/><Board/></div>
         <div class="inquest"><StartButton/><VerdictCard/><Findings/></div>
+        <Tracks/>
       </tabs.Panel>
     </main>
     <toasts.ToastList/>

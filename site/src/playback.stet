@@ -1,7 +1,7 @@
 // A started machine: the candidates are tried one by one, and then its histories are played.
 import ./history { History, closing_tick }
 import ./letter { Letter }
-import ./report { Finding, Report, Scene }
+import ./report { Finding, Report, Scene, Track }
 import ./workshop
 
 const time_to_try = 140ms
@@ -64,6 +64,11 @@ pub fn play(scenes: [Scene]) {
   @scene_index = 0
   @tick = 0
   @is_playing = true
+}
+
+// Shows the other track of a contradiction at the same tick, so that the two can be compared.
+pub fn switch_to(track: Track) {
+  @scene_index = @reel.find_where(other => other.track == track) else return
 }
 
 pub fn toggle_pause() {
