@@ -45,6 +45,10 @@ h1 em { color: var(--time); }
   font: 700 1rem var(--font-heading);
 }
 .office [role=tab][aria-selected=true] { background: #f6edd8; color: #99291f; }
+.postmark { position: absolute; top: -0.4rem; right: -0.4rem; display: grid; padding: 2px; border-radius: 50%; background: var(--fits); color: #10241a; }
+.postmark svg { width: 0.7rem; height: 0.7rem; stroke-width: 4; }
+.postmark.gold { background: var(--reply); }
+.postmark.gold svg { fill: currentColor; stroke-width: 1; }
 
 .office .desk {
   display: grid;

@@ -1,4 +1,5 @@
 // The Yesterday Mail Chute, a puzzle about a mail room whose chute delivers into the past.
+import icons { Icon }
 import widgets/tabs
 import widgets/toasts
 import widgets/tooltips
@@ -18,7 +19,12 @@ view Page() {
     </header>
     <main>
       <tabs.Panel id="orders" class="desk">
-        <OrderSlip level={workshop.level} number={workshop.level_index + 1}/>
+        <OrderSlip
+          level={workshop.level}
+          number={workshop.level_index + 1}
+          pieces={workshop.machine.pieces.size}
+          best={workshop.fewest_pieces.get(workshop.level.id)}
+        />
         <div class="bench"><Toolbox/><Board/></div>
         <div class="inquest"><StartButton/><VerdictCard/><Findings/></div>
         <Tracks/>
@@ -37,6 +43,22 @@ view LevelTabs() {
     selected={workshop.level_index}
     on.select={workshop.open_level(value)}
   >
-    view label(index) { <span class="sr-only">"Order "</span> "{index + 1}" }
+    view label(index) { <LevelStamp index={index}/> }
   </tabs.Tabs>
+}
+
+view LevelStamp(index: Int) {
+  live level = levels.all[index]
+
+  <span class="sr-only">"Order "</span>
+  "{index + 1}"
+  if workshop.fewest_pieces.get(@level.id) is some(count) {
+    is_at_par = count <= @level.par
+    <span class="postmark" class.gold={is_at_par}>
+      if is_at_par { <Icon name={icons.star}/> } else { <Icon name={icons.check}/> }
+    </span>
+    <span class="sr-only">
+      if is_at_par { " solved at par" } else { " solved" }
+    </span>
+  }
 }

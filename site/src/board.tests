@@ -81,12 +81,13 @@ test "neither a tool nor Undo is carried into another level" {
   expect tab.is_disabled("Undo") and tab.attribute("Belt", "aria-pressed") == "true"
 }
 
-test "clearing the floor leaves what's bolted down, and can be undone" {
+test "resetting the room brings back the machine that it came with, and can be undone" {
   tab = open_tab("/")
   tab.click("Order 5")
-  tab.click("Clear the floor")
-  expect standing_on(tab, "E4") == "bare floor"
+  lay(tab, "E4", "right")
+  tab.click("Reset the room")
+  expect standing_on(tab, "E4") == "belt facing south" and standing_on(tab, "F4") == "bare floor"
   expect standing_on(tab, "E3") == "trip flap facing south"
   tab.click("Undo")
-  expect standing_on(tab, "E4") == "belt facing south"
+  expect standing_on(tab, "E4") == "belt facing east"
 }

@@ -1,4 +1,5 @@
 // The squares of the mail room's floor.
+import json { Json }
 
 pub const columns = 9
 pub const rows = 5
@@ -13,6 +14,8 @@ pub table Direction | across: Int | down: Int | degrees: Int {
   west              | -1          | 0         | 180
   north             | 0           | -1        | 270
 }
+
+pub Direction is Json
 
 pub table clockwise(direction: Direction) -> Direction {
   :east  => :south

@@ -1,7 +1,9 @@
 // Letters, their stamps, and the list of everything that could come out of the chute.
+import json { Json }
 
 // A letter is a question until it gets the reply stamp.
 pub type Stamp = reply | red | blue
+pub Stamp is Json
 
 pub data Letter { is_reply: Bool = false, is_red: Bool = false, is_blue: Bool = false }
 

@@ -5,7 +5,7 @@ import ./letter { Letter, describe }
 import ./level { Level }
 import ./room { Tray }
 
-pub view OrderSlip(level: Level, number: Int) {
+pub view OrderSlip(level: Level, number: Int, pieces: Int, best: Int?) {
   live tiles = level.empty_machine().fixtures.tiles
   live trays = Tray.all.filter(tray => @tiles.has(:tray(tray)))
 
@@ -19,6 +19,16 @@ pub view OrderSlip(level: Level, number: Int) {
         <Terms mailbag={mailbag} trays={@trays}/>
       </div>
     }
+    <dl>
+      <div><dt>"Pieces"</dt><dd>"{pieces}"</dd></div>
+      <div><dt>"Par"</dt><dd>"{level.par}"</dd></div>
+      <div>
+        <dt>"Your best"</dt>
+        <dd>
+          if best is some(count) { "{count}" } else { "–" }
+        </dd>
+      </div>
+    </dl>
     <details key={level.id}>
       <summary>"Ask the old clerk"</summary>
       <p>{level.hint}</p>

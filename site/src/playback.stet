@@ -41,6 +41,7 @@ pub action start() {
     @tried += 1
   }
 
+  workshop.record_if_solved()
   play(found.reel())
 }
 

@@ -65,7 +65,7 @@ test "changing the machine withdraws its verdict, even one that's still on its w
   solve_first(tab)
   tab.click("Start the machine")
   wait(each(150ms, 2s))
-  tab.click(each("Undo", "Clear the floor", "Order 2"))
+  tab.click(each("Undo", "Reset the room", "Order 2"))
   wait(5s)
   expect tab.is_visible(idle) and tab.count(css(".letter")) == 0
 }

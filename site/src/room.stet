@@ -1,9 +1,12 @@
 // What can stand on a square, and the room that those things make up.
+import json { Json }
 import ./grid { Direction, Square, square_count }
 import ./letter { Stamp }
 
 pub type Part = belt | stamper(Stamp) | flap(Stamp) | trip_flap | copier
-pub data Piece { part: Part, facing: Direction }
+pub Part is Json
+
+pub data Piece is Json { part: Part, facing: Direction }
 
 pub const every_part: List<Part> = [
   :belt, :stamper(:reply), :stamper(:red), :stamper(:blue),

@@ -42,12 +42,12 @@ pub view Toolbox() {
       </button>
       <button
         class="ghost icon"
-        aria-label="Clear the floor"
-        data-tip="Clear the floor"
-        disabled={workshop.machine.pieces.size == 0}
-        on.click={workshop.clear()}
+        aria-label="Reset the room"
+        data-tip="Reset the room"
+        disabled={workshop.machine == workshop.level.first_machine()}
+        on.click={workshop.reset()}
       >
-        <Icon name={icons.trash_2}/>
+        <Icon name={icons.rotate_ccw}/>
       </button>
     </div>
   </div>

@@ -1,8 +1,10 @@
 // The level that's open, and the machine that the player is building for it.
+import storage
 import extra/undo
 import widgets/toasts
 import ./grid { Square }
 import ./levels
+import ./logbook { Logbook }
 import ./machine { Machine, Refusal }
 import ./playback
 import ./room { every_part }
@@ -11,14 +13,17 @@ import ./stroke { Stroke, Tool }
 // A stroke isn't part of the machine until its pointer is lifted.
 data Drag { pointer: Int, stroke: Stroke }
 
-pub var level_index = 0
-pub var machine = levels.all[0].first_machine()
+live saved = storage.slot("logbook", Logbook {}, on.outside_change: follow_other_tab())
+
+pub var level_index: Int = levels.all.find_where(it => it.id == @saved.value.open_level) else 0
+pub var machine = @saved.value.machine_for(levels.all[@level_index])
 pub var tool = Tool.lay(:belt)
 var drag: Drag? = none
 var edits = undo.History<Machine>.new()
 
 pub live level = levels.all[@level_index]
 pub live parts = every_part.filter(part => part == :belt or @level.stock.has(part))
+pub live fewest_pieces = @saved.value.fewest_pieces
 pub live can_undo = @edits.can_undo()
 pub live can_redo = @edits.can_redo()
 
@@ -27,10 +32,20 @@ pub live preview = if @drag is some(drag) { after(drag.stroke).0 } else { @machi
 
 pub fn open_level(index: Int) {
   if index == @level_index { return }
-  playback.stop()
   @level_index = index
-  @machine = @level.first_machine()
   @tool = :lay(:belt)
+  id = @level.id
+  @saved.change(it => it.open_level = id)
+  load_machine()
+}
+
+fn follow_other_tab() {
+  if @saved.value.machine_for(@level) != @machine { load_machine() }
+}
+
+fn load_machine() {
+  playback.stop()
+  @machine = @saved.value.machine_for(@level)
   @drag = none
   @edits.clear()
 }
@@ -55,7 +70,12 @@ pub fn apply(stroke: Stroke) {
   commit(changed)
 }
 
-pub fn clear() { commit(@level.empty_machine()) }
+pub fn record_if_solved() {
+  (solving, built) = (@level, @machine)
+  @saved.change(it => it.credit(solving, built))
+}
+
+pub fn reset() { commit(@level.first_machine()) }
 
 pub fn undo_edit() {
   if @edits.undo(edit @machine) { note_change() }
@@ -78,7 +98,11 @@ fn commit(changed: Machine) {
   note_change()
 }
 
-fn note_change() { playback.stop() }
+fn note_change() {
+  playback.stop()
+  (id, pieces) = (@level.id, @machine.pieces)
+  @saved.change(it => it.machines[id] = pieces)
+}
 
 table excuse(refusal: Refusal) -> Str {
   :fixture      => "That’s bolted to the floor."

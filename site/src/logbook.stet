@@ -1,0 +1,39 @@
+// What's kept between visits.
+import json { Json }
+import ./grid { Square }
+import ./level { Level }
+import ./machine { Machine }
+import ./room { Piece }
+
+// The maps are keyed by a level's id.
+pub data Logbook is Json {
+  open_level: Text = "",
+  machines: Map<Text, Map<Square, Piece>> = Map(),
+  fewest_pieces: Map<Text, Int> = Map(),
+}
+
+// The saved pieces are laid again one by one, so any that break the level's rules are left out.
+pub fn Logbook.machine_for(self, level: Level) -> Machine {
+  pieces = @machines.get(level.id) else return level.first_machine()
+  var machine = level.empty_machine()
+  for square, piece in pieces { _ = machine.place(square, piece) }
+  machine
+}
+
+// Marks the level as solved, if this machine solves it.
+pub fn Logbook.credit(edit self, level: Level, machine: Machine) {
+  claim if level.verdict_on(machine) == :solved {
+    @fewest_pieces.get(level.id) is some(count) and count <= machine.pieces.size
+  } else {
+    identical(self, old self)
+  }
+
+  // No player ever loses a solved level, or has a score replaced by a worse one.
+  claim every id, before in old @fewest_pieces {
+    @fewest_pieces.get(id) is some(now) and now <= before
+  }
+
+  if level.verdict_on(machine) != :solved { return }
+  count = machine.pieces.size
+  @fewest_pieces[level.id] = min(count, @fewest_pieces.get(level.id) else count)
+}

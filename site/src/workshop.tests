@@ -1,0 +1,79 @@
+import test_tabs { css, open_tab, wait }
+import ./player { lay, standing_on }
+
+with test_tabs
+
+test "each level's machine, and the level that's open, outlast a reload" {
+  tab = open_tab("/")
+  lay(tab, "A1", "right")
+  tab.click("Order 2")
+  lay(tab, "A1", "down")
+  tab.reload()
+  expect tab.is_visible("By Return of Post") and standing_on(tab, "A1") == "belt facing south"
+  tab.click("Order 1")
+  expect standing_on(tab, "A1") == "belt facing east"
+}
+
+test "only a machine that works is scored, and the best score is kept" {
+  tab = open_tab("/")
+  player.start(tab)
+  expect tab.texts(css(".slip dd")) == ["4", "7", "–"]
+
+  lay(tab, "F3", "right right down")
+  lay(tab, "A1", "right")
+  player.start(tab)
+  expect tab.texts(css(".slip dd")) == ["9", "7", "9"] and tab.is_visible("Order 1 solved")
+  tab.click("Undo")
+  player.start(tab)
+  tab.click("Redo")
+  player.start(tab)
+  tab.reload()
+  expect tab.texts(css(".slip dd")) == ["9", "7", "7"] and tab.is_visible("Order 1 solved at par")
+}
+
+test "two tabs on different levels keep each other's work" {
+  first = open_tab("/")
+  second = open_tab("/")
+  second.click("Order 2")
+  lay(first, "A1", "right")
+  lay(second, "A1", "down")
+  expect first.is_enabled("Undo")
+  first.click("Order 2")
+  second.click("Order 1")
+  expect standing_on(first, "A1") == "belt facing south"
+  expect standing_on(second, "A1") == "belt facing east"
+}
+
+test "another tab's change to this machine stops it, and can't be undone from here" {
+  first = open_tab("/")
+  second = open_tab("/")
+  lay(first, "F3", "right right down")
+  first.click("Start the machine")
+  lay(second, "F3", "up")
+  wait(2s)
+  expect standing_on(first, "F3") == "belt facing north" and first.is_disabled("Undo")
+  expect first.is_visible("What will come out?")
+}
+
+test "saved pieces that break a level's rules are left out" {
+  tab = open_tab("/")
+  belt = `{"part":"belt","facing":"west"}`
+  copier = `{"part":"copier","facing":"west"}`
+  tab.store(
+    :local,
+    "logbook",
+    `{"machines":{"yesterdays-post":` + "[[0,{belt}],[1,{copier}],[22,{belt}]]" + `}}`,
+  )
+  tab.reload()
+  expect ["A1", "B1", "E3"].map(name => standing_on(tab, name))
+    == ["belt facing west", "bare floor", "chute facing east"]
+}
+
+test "a level can still be solved when the storage is damaged or full" {
+  tab = open_tab("/")
+  if each(true, false) { tab.store(:local, "logbook", "torn") } else { tab.set_storage_full(true) }
+  tab.reload()
+  lay(tab, "F3", "right right down")
+  player.start(tab)
+  expect player.verdict(tab)[0] == "Delivered"
+}
