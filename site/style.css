@@ -20,7 +20,15 @@
 
 body { min-height: 100dvh; background: radial-gradient(ellipse at 50% 0, #1c3438, #0b1618 75%) fixed #0b1618; }
 
-.office { max-width: 98rem; margin: 0 auto; padding: 0.7rem 1.1rem 1.1rem; color: var(--chalk); background: none; }
+.office {
+  /* The room is as wide as it can be while it and the tracks fit the window's height. */
+  --room-width: clamp(36rem, (100dvh - 18.5rem) * 1.2, 64rem);
+  max-width: calc(var(--room-width) + 39.2rem);
+  margin: 0 auto;
+  padding: 0.7rem 1.1rem;
+  background: none;
+  color: var(--chalk);
+}
 .office > header { display: flex; flex-wrap: wrap; align-items: center; gap: 0.5rem 1rem; margin-bottom: 0.8rem; }
 .office > main { padding: 0; }
 h2 { font-family: var(--font-heading); }
@@ -63,6 +71,26 @@ h1 em { color: var(--time); }
 }
 .bench { grid-area: bench; }
 .inquest { grid-area: inquest; display: flex; flex-direction: column; gap: 0.7rem; }
+
+@media (width < 72rem) {
+  .office { max-width: 62rem; }
+  .office .desk {
+    grid-template:
+      "order order" auto
+      "bench inquest" auto
+      "tracks inquest" 1fr
+      / minmax(0, 1fr) 16.5rem;
+  }
+}
+
+/* On a phone, the room, its button, the verdict and the tracks stay together. */
+@media (width < 52rem) {
+  .office { max-width: 42rem; padding-inline: 0.5rem; }
+  .office > header { column-gap: 0.3rem; }
+  h1 { font-size: 1.4rem; }
+  .office .desk { grid-template: "order" "bench" "start" "verdict" "tracks" "findings" / minmax(0, 1fr); }
+  .inquest { display: contents; }
+}
 
 @media (prefers-reduced-motion: reduce) {
   * { animation-duration: 0s !important; transition: none !important; }

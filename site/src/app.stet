@@ -4,7 +4,9 @@ import widgets/tabs
 import widgets/toasts
 import widgets/tooltips
 import ./board { Board }
+import ./commands { run_shortcut }
 import ./findings { Findings, StartButton, VerdictCard }
+import ./handbook { Handbook }
 import ./levels
 import ./order_slip { OrderSlip }
 import ./toolbox { Toolbox }
@@ -12,9 +14,14 @@ import ./tracks { Tracks }
 import ./workshop
 
 view Page() {
-  <div class="office dark">
+  var is_reading = false
+
+  <div class="office dark" on.keydown={run_shortcut(event)}>
     <header>
       <h1>"The " <em>"Yesterday"</em> " Mail Chute"</h1>
+      <button class="ghost" on.click={@is_reading = true}>
+        <Icon name={icons.book_open}/>"Rules"
+      </button>
       <LevelTabs/>
     </header>
     <main>
@@ -30,6 +37,7 @@ view Page() {
         <Tracks/>
       </tabs.Panel>
     </main>
+    if @is_reading { <Handbook on.close={@is_reading = false}/> }
     <toasts.ToastList/>
     <tooltips.Tooltips/>
   </div>

@@ -1,4 +1,5 @@
-import test_tabs { css, open_tab }
+import test_tabs { css, open_tab, wait }
+import ./player
 
 with test_tabs
 
@@ -20,4 +21,52 @@ test "an order lists each mailbag, and the trays that have to stay empty" {
     "Tray A nothing all day",
     "Tray B a plain question by tick 5",
   ]
+}
+
+test "the second order can be solved with the keyboard alone" {
+  tab = open_tab("/")
+  tab.press_in("Order 1", "right")
+  player.lay(tab, "C2", "down down right")
+  tab.press("2")
+  tab.press("shift+right")
+  tab.press("1")
+  player.lay(tab, "E4", "up right")
+  tab.press("s")
+  wait(600ms)
+  expect player.verdict(tab)[0] == "Delivered"
+  tab.press(",")
+  tab.press(".")
+  expect tab.texts(css(".narration")) == ["Tick 1 A plain reply lands in tray A."]
+}
+
+test "Escape abandons a drag" {
+  tab = open_tab("/")
+  player.hold_along(tab, "F3 H3")
+  tab.press("escape")
+  tab.pointer_up()
+  expect player.standing_on(tab, "F3") == "bare floor"
+}
+
+test "the rules open and close, and the shortcuts rest meanwhile" {
+  tab = open_tab("/")
+  tab.click("Rules")
+  expect tab.count(css("dialog")) == 1
+  tab.press("s")
+  tab.click("Close")
+  expect tab.count(css("dialog")) == 0 and tab.is_visible("What will come out?")
+}
+
+test "the busiest level fits a phone, a tablet and a laptop" {
+  tab = open_tab("/")
+  tab.click("Order 12")
+  player.start(tab)
+  for width in [360, 850, 1280] {
+    tab.resize(width, 800)
+    expect not tab.overflows_horizontally(css("html"))
+  }
+}
+
+test "random clicks and keys never break the page" {
+  set_time_limit(2m)
+  open_tab("/").run_random_steps(150)
 }
