@@ -22,7 +22,7 @@ body { min-height: 100dvh; background: radial-gradient(ellipse at 50% 0, #1c3438
 
 .office {
   /* The room is as wide as it can be while it and the tracks fit the window's height. */
-  --room-width: clamp(36rem, (100dvh - 18.5rem) * 1.2, 64rem);
+  --room-width: clamp(33rem, (100dvh - 18.5rem) * 1.2, 64rem);
   max-width: calc(var(--room-width) + 39.2rem);
   margin: 0 auto;
   padding: 0.7rem 1.1rem;

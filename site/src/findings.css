@@ -71,5 +71,9 @@ button.finding[aria-pressed=true] { border-color: var(--time); background: #2824
 .unfilled { color: var(--short); }
 .paradox { color: var(--clash); }
 
+@media (width < 52rem) {
+  .verdict { min-height: 7rem; }
+}
+
 @keyframes thump { from { scale: 2.4; opacity: 0; } }
 @keyframes flash { from { background: #56469a; } }

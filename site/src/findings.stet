@@ -36,11 +36,17 @@ view Ruling(report: Report) {
   <h2 class="stamped {report.verdict.name}">{headline(report.verdict)}</h2>
   <p>{report.explanation()}</p>
   if report.verdict == :solved and workshop.level_index + 1 < levels.all.size {
-    <button on.click={workshop.open_level(workshop.level_index + 1)}>
+    <button on.click={open_next_level()}>
       "Next order"
       <Icon name={icons.arrow_right}/>
     </button>
   }
+}
+
+// On a phone, the new order would otherwise be off the top of the screen.
+fn open_next_level() {
+  workshop.open_level(workshop.level_index + 1)
+  Window.scroll_into_view("order-slip")
 }
 
 table headline(verdict: Verdict) -> Str {

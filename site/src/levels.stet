@@ -42,8 +42,8 @@ const yesterdays_post = Level {
   title: "Yesterday’s Post",
   story: "Mrs. Abernathy’s question comes through the slot at tick 5. She would like it "
     + "delivered by tick 4, and does not care to hear why that is difficult.",
-  hint: "The belts already take her question to the chute, so it will come out at tick 0. "
-    + "Drag from the chute to tray A to finish the job.",
+  hint: "That violet whirlpool is the chute. Her question will go in at tick 10, so it comes "
+    + "out at tick 0. Drag from the chute to tray A, and start the machine.",
   mailbags: [bag([at(5, plain)], a: wish(plain, 4))],
   par: 7,
   fixtures: """

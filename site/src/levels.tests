@@ -1,4 +1,8 @@
+import json
+import test_tabs { css, open_tab }
 import ./letter { could_emerge }
+import ./logbook { Logbook }
+import ./player
 
 // A solution to each level, with as few pieces as is known to be possible.
 const solutions: List<Text> = [
@@ -107,6 +111,27 @@ test "every level can be solved at par" {
     expect (level.id, level.verdict_on(machine)) == (level.id, :solved)
     expect machine.pieces.size == level.par
   }
+}
+
+test "the whole game can be played through on the page" with test_tabs {
+  var book = Logbook {}
+  for index, level in all {
+    book.machines[level.id] = level.machine_from(solutions[index]).pieces
+  }
+
+  tab = open_tab("/")
+  tab.store(:local, "logbook", json.encode(book))
+
+  var histories = List<Int>()
+  for index in 0..all.size {
+    if index > 0 { tab.click("Next order") }
+    player.start(tab)
+    expect tab.is_visible("Order {index + 1} solved at par")
+    histories.push(tab.count(css(".finding.solved")))
+  }
+
+  expect histories == [1, 1, 2, 2, 1, 2, 1, 4, 1, 1, 2, 1]
+  expect not tab.is_visible("Next order")
 }
 
 test "no level is solved before the player has touched it" {

@@ -9,7 +9,7 @@ pub view OrderSlip(level: Level, number: Int, pieces: Int, best: Int?) {
   live tiles = level.empty_machine().fixtures.tiles
   live trays = Tray.all.filter(tray => @tiles.has(:tray(tray)))
 
-  <section class="slip light" aria-label="The order">
+  <section id="order-slip" class="slip light" aria-label="The order">
     <p class="serial">"Order no. {number}"</p>
     <h2>{level.title}</h2>
     <p class="story">{level.story}</p>
@@ -29,7 +29,8 @@ pub view OrderSlip(level: Level, number: Int, pieces: Int, best: Int?) {
         </dd>
       </div>
     </dl>
-    <details key={level.id}>
+    // The first order's hint is also the tutorial.
+    <details key={level.id} open={number == 1}>
       <summary>"Ask the old clerk"</summary>
       <p>{level.hint}</p>
     </details>

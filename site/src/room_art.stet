@@ -70,6 +70,7 @@ view MovingLetter(item: Item, tile: Tile, tick: Int) {
       class.emerging={tile is :chute(_) and tick == 0}
       class.entering={tile is :chute(_) and tick > 0}
       class.arriving={tile is :slot(_)}
+      class.stamping={tile is :piece(piece) and piece.part is :stamper(_)}
       class.falling={tile == :floor}
     >
       <Envelope contents={item.letter}/>

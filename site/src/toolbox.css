@@ -21,7 +21,9 @@
 svg, .eraser { flex: none; width: 2.5rem; height: 2rem; }
 .eraser { display: grid; place-items: center; font-size: 1.3rem; }
 
-.crowded .tool { min-width: 0; padding: 0.4rem 0.15rem; }
+.crowded { gap: 0.2rem; }
+.crowded .tool { flex: 1; min-width: 2.2rem; max-width: 3.6rem; padding: 0.65rem 0.1rem; }
+.crowded .eraser, .crowded svg { width: 100%; }
 .crowded .name { display: none; }
 
 .spare {

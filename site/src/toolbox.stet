@@ -77,15 +77,13 @@ pub fn advice(tool: Tool) -> Text {
   :lay(part) =
     tool else return "Click or drag to take pieces up. A right click does that with any tool."
   match part {
-    :belt => "Drag across the floor to lay belts, and click any piece to turn it."
-    :stamper(:reply) =>
-      "The reply stamper turns a question into a reply, and passes it along its arrow."
-    :stamper(stamp) => "The {stamp.name} stamper gives each letter a {stamp.name} stamp, and passes it along its arrow."
-    :flap(:reply) =>
-      "The reply flap sends replies the way that it points. Questions go straight on."
-    :flap(stamp) => "The {stamp.name} flap sends letters with a {stamp.name} stamp the way that it points. Others go straight on."
-    :trip_flap => "The trip flap lets one letter go straight on, sends the next the way that it points, and so on."
-    :copier =>
-      "The copier lets a letter go straight on, and sends a copy along its arrow a tick later."
+    :belt => "Drag across the floor to lay belts, and click a piece to turn it."
+    :stamper(:reply) => "The reply stamper is a belt that turns questions into replies."
+    :stamper(stamp) =>
+      "The {stamp.name} stamper is a belt that gives each letter a {stamp.name} stamp."
+    :flap(:reply) => "The reply flap turns replies along its arrow. Questions go straight on."
+    :flap(stamp) => "The {stamp.name} flap turns {stamp.name}-stamped letters along its arrow. Others go straight on."
+    :trip_flap => "The trip flap lets one letter go straight on, turns the next, and so on."
+    :copier => "The copier sends a letter straight on, and a copy along its arrow a tick later."
   }
 }

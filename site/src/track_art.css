@@ -1,4 +1,4 @@
-svg { display: block; width: 100%; min-width: 32rem; }
+svg { display: block; width: 100%; min-width: 29rem; }
 text { fill: var(--faint); font-size: 17px; text-anchor: middle; }
 
 .bed { fill: #0c1719; stroke: #8a6b35; stroke-width: 2.5; }

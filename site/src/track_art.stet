@@ -14,7 +14,7 @@ table y_of(track: Track) -> Int {
 
 // This shows what the chute does, while there's no history to draw.
 pub view BlankTrack() {
-  <svg viewBox="0 0 900 170" aria-hidden="true">
+  <svg viewBox="0 0 900 145" aria-hidden="true">
     <Return from={:upper} to={:upper} class="unknown"/>
     <g transform="translate(0 {y_of(:upper)})"><Rails/></g>
     <text class="note" x={x_of(0)} y="79">"out"</text>
@@ -24,7 +24,7 @@ pub view BlankTrack() {
 }
 
 pub view SingleTrack(history: History, tick: Int) {
-  <svg viewBox="0 0 900 170" role="img" aria-label="One track, which loops back on itself">
+  <svg viewBox="0 0 900 145" role="img" aria-label="One track, which loops back on itself">
     <Return from={:upper} to={:upper} class="closed"/>
     <TrackArt history={history} track={:upper} tick={tick}/>
     <text class="note closed" x={x_of(ticks_back / 2)} y="118">"the loop closes"</text>

@@ -12,7 +12,7 @@
 .narration { margin: 0; color: var(--faint); font-size: 0.82rem; line-height: 1.25; }
 .narration b { color: var(--brass); }
 
-.picture { overflow-x: auto; }
+.picture { margin-block: 0.2rem; overflow-x: auto; }
 
 .caption { display: block; width: 100%; min-height: 0; margin: 0; padding: 0.1rem 0.5rem; border-radius: 5px; font-size: inherit; text-align: start; white-space: normal; }
 button.caption:hover { background: #fff1; }
