@@ -78,7 +78,7 @@ pub fn Frame.advance(edit self, room: Room, post: [Post]) {
 }
 
 // Whether a letter that's on this tile at this tick is gone by the next.
-pub fn has_left(tile: Tile, tick: Int) -> Bool {
+fn has_left(tile: Tile, tick: Int) -> Bool {
   tile is :floor | :tray(_) or (tile is :chute(_) and tick > 0)
 }
 

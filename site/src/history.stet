@@ -41,6 +41,21 @@ pub fn History.is_consistent(self) -> Bool {
 
 // The earliest comes first.
 pub fn History.deliveries(self) -> List<Delivery> {
+  // Every letter that's seen in a tray is counted, and no other.
+  claim every frame in @frames {
+    every item in frame.items {
+      if @room.tiles[item.square] is :tray(tray) {
+        result.has(Delivery { tick: frame.tick, tray, letter: item.letter })
+      }
+    }
+  }
+
+  claim every delivery in result {
+    0 <= delivery.tick <= closing_tick and any item in @frames[delivery.tick].items {
+      item.letter == delivery.letter and @room.tiles[item.square] == :tray(delivery.tray)
+    }
+  }
+
   var found = List<Delivery>()
   for frame in @frames {
     for item in frame.items {

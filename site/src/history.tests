@@ -1,4 +1,8 @@
+import random
+import ./grid { Direction }
 import ./helpers { at, plain, red, room_with }
+import ./plan
+import ./room { Piece, every_part }
 
 test "a letter that goes down the chute must have come out of it" {
   room = room_with("P> -> C> -> TA")
@@ -31,4 +35,57 @@ test "a history is worth watching until the hatch has opened and the last letter
   room = room_with("P> -> -> TA Cv")
   expect History(room, [at(0, plain)], none).last_busy_tick() == 10
   expect History(room, [at(9, plain)], none).last_busy_tick() == 12
+}
+
+// A room that's nearly full of random pieces, where letters fork, meet and jam.
+fn random_room(seed: u32) -> Room {
+  var rng = random.new(seed)
+  var room = plan.room_of("""
+    .. .. .. .. .. TA .. .. ..
+    .. .. .. .. .. .. .. .. ..
+    .. .. P> .. .. Cv .. ## ..
+    .. .. .. .. .. .. .. .. ..
+    .. .. .. TB .. .. .. .. ..
+    """)
+  parts = every_part + [:copier, :copier, :copier]
+  for square in 0..grid.square_count {
+    if room.tiles[square] != :floor or rng.below(12) == 0 { continue }
+    room.install(square, Piece {
+      part: parts[rng.below(parts.size)],
+      facing: Direction.all[rng.below(4)],
+    })
+  }
+
+  room
+}
+
+test "in any machine, no letter jumps, vanishes, loses a stamp or comes from nowhere" (
+  seed: u32,
+  guess: Letter?,
+) {
+  room = random_room(seed)
+  frames = History(room, [at(0, plain), at(1, red), at(5, plain)], guess).frames
+  for tick in 1..frames.size {
+    (before, after) = (frames[tick - 1].items, frames[tick].items)
+    for item in before {
+      tile = room.tiles[item.square]
+      is_done = tile is :floor | :tray(_) or (item.square == room.chute and tick == 11)
+      later = after.filter(other => other.id == item.id)
+      expect later.size == if is_done { 0 } else { 1 }
+      for moved in later {
+        expect (moved.square - item.square).abs() is 0 | 1 | 9
+        is_stamped = moved.square != item.square
+          and tile is :piece(piece)
+          and piece.part is :stamper(stamp)
+          and moved.letter == item.letter.stamped(stamp)
+        expect is_stamped or moved.letter == item.letter
+      }
+    }
+
+    for item in after {
+      if item.square == room.slot or before.any(other => other.id == item.id) { continue }
+      expect room.tiles[item.square] is :piece(piece) and piece.part == :copier
+      expect frames[tick - 1].letter_on(item.square) == item.letter
+    }
+  }
 }

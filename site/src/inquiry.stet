@@ -58,7 +58,7 @@ pub fn judge(room: Room, mailbags: [Mailbag], stamps: [Stamp]) -> Verdict {
   if verdicts.has(:unfilled) { :unfilled } else { :solved }
 }
 
-pub fn judge_mailbag(room: Room, mailbag: Mailbag, stamps: [Stamp]) -> Verdict {
+fn judge_mailbag(room: Room, mailbag: Mailbag, stamps: [Stamp]) -> Verdict {
   claim (result == :paradox) == not has_history(room, mailbag, stamps)
   claim (result == :unfilled) == any guess: Letter? {
     could_emerge(guess, stamps) and fits(room, mailbag, guess) and not fills(room, mailbag, guess)
