@@ -18,7 +18,10 @@
   --edge: #2f484c;
 }
 
-body { min-height: 100dvh; background: radial-gradient(ellipse at 50% 0, #1c3438, #0b1618 75%) fixed #0b1618; }
+body {
+  min-height: 100dvh;
+  background: radial-gradient(ellipse at 50% 0, #1c3438, #0b1618 75%) fixed #0b1618;
+}
 
 .office {
   /* The room is as wide as it can be while it and the tracks fit the window's height. */
@@ -29,7 +32,13 @@ body { min-height: 100dvh; background: radial-gradient(ellipse at 50% 0, #1c3438
   background: none;
   color: var(--chalk);
 }
-.office > header { display: flex; flex-wrap: wrap; align-items: center; gap: 0.5rem 1rem; margin-bottom: 0.8rem; }
+.office > header {
+  display: flex;
+  flex-wrap: wrap;
+  align-items: center;
+  gap: 0.5rem 1rem;
+  margin-bottom: 0.8rem;
+}
 .office > main { padding: 0; }
 h2 { font-family: var(--font-heading); }
 h1 { margin: 0 auto 0 0; font-size: 1.65rem; }
@@ -53,7 +62,16 @@ h1 em { color: var(--time); }
   font: 700 1rem var(--font-heading);
 }
 .office [role=tab][aria-selected=true] { background: #f6edd8; color: #99291f; }
-.postmark { position: absolute; top: -0.4rem; right: -0.4rem; display: grid; padding: 2px; border-radius: 50%; background: var(--fits); color: #10241a; }
+.postmark {
+  position: absolute;
+  top: -0.4rem;
+  right: -0.4rem;
+  display: grid;
+  padding: 2px;
+  border-radius: 50%;
+  background: var(--fits);
+  color: #10241a;
+}
 .postmark svg { width: 0.7rem; height: 0.7rem; stroke-width: 4; }
 .postmark.gold { background: var(--reply); }
 .postmark.gold svg { fill: currentColor; stroke-width: 1; }

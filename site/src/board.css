@@ -6,6 +6,7 @@
   box-shadow: 0 10px 30px #0008;
 }
 
+/* The belts roll and the letters glide only while a history plays, and not while it's scrubbed. */
 .frame.playing { --belts: running; --glide: 400ms; }
 
 .squares {
@@ -18,7 +19,16 @@
   user-select: none;
 }
 
-button { width: 100%; height: 100%; min-width: 0; min-height: 0; padding: 0; border-radius: 6px; background: none; cursor: crosshair; }
+button {
+  width: 100%;
+  height: 100%;
+  min-width: 0;
+  min-height: 0;
+  padding: 0;
+  border-radius: 6px;
+  background: none;
+  cursor: crosshair;
+}
 button:focus-visible { outline: 3px solid var(--chalk); outline-offset: -3px; }
 
 @media (hover: hover) {

@@ -40,7 +40,14 @@
 }
 
 .findings { grid-area: findings; }
-h3 { display: flex; margin: 0.5rem 0 0.2rem; padding: 0 0.55rem; color: var(--faint); font: 700 0.75rem var(--font-typed); text-transform: uppercase; }
+h3 {
+  display: flex;
+  margin: 0.5rem 0 0.2rem;
+  padding: 0 0.55rem;
+  color: var(--faint);
+  font: 700 0.75rem var(--font-typed);
+  text-transform: uppercase;
+}
 h3:first-child { margin-top: 0; }
 h3 span { width: 3.7rem; }
 h3 span + span { width: 2.4rem; }

@@ -10,13 +10,38 @@
   color: #2c241c;
 }
 
-.serial, h3 { font: 700 0.75rem var(--font-typed); letter-spacing: 0.08em; text-transform: uppercase; color: #99291f; }
+.serial, h3 {
+  font: 700 0.75rem var(--font-typed);
+  letter-spacing: 0.08em;
+  text-transform: uppercase;
+  color: #99291f;
+}
 h2 { margin: 0.15rem 0 0.4rem; font-size: 1.45rem; line-height: 1.15; }
 .story, details p { font: 1rem/1.35 var(--font-heading); }
 
-.mailbag, dl, details { margin-top: 0.6rem; padding: 0.5rem 0 0; border: 0; border-top: 1px dashed #a8966f; border-radius: 0; }
-ul { display: grid; grid-template-columns: repeat(auto-fill, minmax(13.5rem, 1fr)); margin: 0; padding: 0; list-style: none; }
-li { display: flex; align-items: center; gap: 0.5rem; margin: 0; padding: 0.15rem 0.3rem; font-size: 0.82rem; line-height: 1.15; }
+.mailbag, dl, details {
+  margin-top: 0.6rem;
+  padding: 0.5rem 0 0;
+  border: 0;
+  border-top: 1px dashed #a8966f;
+  border-radius: 0;
+}
+ul {
+  display: grid;
+  grid-template-columns: repeat(auto-fill, minmax(13.5rem, 1fr));
+  margin: 0;
+  padding: 0;
+  list-style: none;
+}
+li {
+  display: flex;
+  align-items: center;
+  gap: 0.5rem;
+  margin: 0;
+  padding: 0.15rem 0.3rem;
+  font-size: 0.82rem;
+  line-height: 1.15;
+}
 li.wanted { background: #d9c59355; }
 li b { flex: none; width: 2.9rem; white-space: nowrap; }
 li i { display: block; font-style: normal; font-weight: 700; }

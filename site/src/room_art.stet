@@ -1,11 +1,11 @@
 // The picture of the whole mail room.
 import ./envelope { Envelope }
-import ./frame { Frame, Item, ticks_back }
-import ./history { History }
-import ./room { Tile }
+import ./frame { Item, ticks_back }
 import ./grid { Square, square_count }
+import ./history { History }
 import ./lanes { lanes_on }
 import ./machine { Machine }
+import ./room { Tile }
 import ./tile_art { Bolts, Chute, Conveyor, Crate, PieceArt, Slot, TrayArt }
 
 const square_size = 100

@@ -40,7 +40,12 @@ circle.rim { filter: drop-shadow(0 0 14px var(--time)); }
 .lamp { fill: #6b5223; }
 .lamp.lit { fill: #fff; stroke: #7a45e0; stroke-width: 2; }
 .well { fill: #22104a; stroke: #54401a; stroke-width: 2; }
-.vortex { stroke: var(--time); stroke-width: 4; stroke-linecap: round; animation: unwind 5s linear infinite; }
+.vortex {
+  stroke: var(--time);
+  stroke-width: 4;
+  stroke-linecap: round;
+  animation: unwind 5s linear infinite;
+}
 
 @keyframes roll { to { stroke-dashoffset: -20; } }
 @keyframes unwind { to { rotate: -360deg; } }

@@ -17,7 +17,11 @@
   line-height: 1.3;
 }
 .tool:hover { border-color: var(--brass); }
-.tool[aria-pressed=true] { border-color: var(--brass); background: #3d3a26; box-shadow: 0 0 0 1px var(--brass); }
+.tool[aria-pressed=true] {
+  border-color: var(--brass);
+  background: #3d3a26;
+  box-shadow: 0 0 0 1px var(--brass);
+}
 svg, .eraser { flex: none; width: 2.5rem; height: 2rem; }
 .eraser { display: grid; place-items: center; font-size: 1.3rem; }
 

@@ -16,6 +16,12 @@ text { fill: var(--faint); font-size: 17px; text-anchor: middle; }
 .unequal { fill: var(--clash); font-size: 38px; font-weight: 700; }
 
 .head { fill: currentColor; }
-.shaft { fill: none; stroke: currentColor; stroke-width: 4; stroke-dasharray: 14 8; animation: flow 1.2s linear infinite; }
+.shaft {
+  fill: none;
+  stroke: currentColor;
+  stroke-width: 4;
+  stroke-dasharray: 14 8;
+  animation: flow 1.2s linear 10;
+}
 
 @keyframes flow { to { stroke-dashoffset: -22; } }
