@@ -21,3 +21,14 @@ test "a room can't have two chutes, or none" {
   expect Room.from_tiles(tiles_of(sample.replace("##", "C>"))) is none
   expect Room.from_tiles(tiles_of(sample.replace("C^", ".."))) is none
 }
+
+// A letter that emerged there couldn't get out, and used to vanish at tick 2.
+test "a chute can't face a crate, a wall or the slot" {
+  top = each("P> .. C> ##", "P> .. C^ ..", "P> C< .. ..")
+  expect Room.from_tiles(tiles_of(top + " ..".repeat(41))) is none
+}
+
+test "a chute can face bare floor, a tray or a piece" {
+  top = each("P> .. C> ..", "P> .. C> TA", "P> .. C> -<")
+  expect Room.from_tiles(tiles_of(top + " ..".repeat(41))) is not none
+}

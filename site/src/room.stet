@@ -29,12 +29,20 @@ pub type Room {
   // A room has exactly one chute.
   claim every square in 0..square_count { (@tiles[square] is :chute(_)) == (square == @chute) }
   claim @tiles[@slot] is :slot(_)
+  // The chute faces a square that a letter can go to, so whatever emerges can get out.
+  claim @tiles[@chute] is :chute(facing)
+    and grid.neighbor(@chute, facing) is some(ahead)
+    and @tiles[ahead] is :floor | :tray(_) | :piece(_)
 
-// This is none unless the tiles have a slot and exactly one chute.
+// This is none unless the tiles have a slot and exactly one chute, which has a way out.
 pub fn Room.from_tiles(tiles: [Tile; square_count]) -> Room? {
+  claim if result is some(room) { room.tiles == tiles }
+
   chute = try tiles.find_where(tile => tile is :chute(_))
   slot = try tiles.find_where(tile => tile is :slot(_))
   if tiles.find_last_where(tile => tile is :chute(_)) != chute { return none }
+  :chute(facing) = tiles[chute] else return none
+  if tiles[try grid.neighbor(chute, facing)] is :crate | :slot(_) { return none }
   Room { tiles, chute, slot }
 }
 
