@@ -1,8 +1,5 @@
-import random
-import ./grid { Direction }
 import ./helpers { at, plain, red, room_with }
-import ./plan
-import ./room { Piece, every_part }
+import ./samples { Sample }
 
 test "a letter that goes down the chute must have come out of it" {
   room = room_with("P> -> C> -> TA")
@@ -37,34 +34,12 @@ test "a history is worth watching until the hatch has opened and the last letter
   expect History(room, [at(9, plain)], none).last_busy_tick() == 12
 }
 
-// A room that's nearly full of random pieces, where letters fork, meet and jam.
-fn random_room(seed: u32) -> Room {
-  var rng = random.new(seed)
-  var room = plan.room_of("""
-    .. .. .. .. .. TA .. .. ..
-    .. .. .. .. .. .. .. .. ..
-    .. .. P> .. .. Cv .. ## ..
-    .. .. .. .. .. .. .. .. ..
-    .. .. .. TB .. .. .. .. ..
-    """)
-  parts = every_part + [:copier, :copier, :copier]
-  for square in 0..grid.square_count {
-    if room.tiles[square] != :floor or rng.below(12) == 0 { continue }
-    room.install(square, Piece {
-      part: parts[rng.below(parts.size)],
-      facing: Direction.all[rng.below(4)],
-    })
-  }
-
-  room
-}
-
 test "in any machine, no letter jumps, vanishes, loses a stamp or comes from nowhere" (
   seed: u32,
   guess: Letter?,
 ) {
-  room = random_room(seed)
-  frames = History(room, [at(0, plain), at(1, red), at(5, plain)], guess).frames
+  Sample { room, post } = Sample(seed)
+  frames = History(room, post, guess).frames
   for tick in 1..frames.size {
     (before, after) = (frames[tick - 1].items, frames[tick].items)
     for item in before {
