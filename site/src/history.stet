@@ -39,7 +39,6 @@ pub fn History.is_consistent(self) -> Bool {
   @entered() == @emerged()
 }
 
-// The earliest comes first.
 pub fn History.deliveries(self) -> List<Delivery> {
   // Every letter that's seen in a tray is counted, and no other.
   claim every frame in @frames {
@@ -56,6 +55,14 @@ pub fn History.deliveries(self) -> List<Delivery> {
     }
   }
 
+  // None is listed twice: a tray has as many deliveries as there are letters seen in it.
+  claim every tray: Tray {
+    result.count(delivery => delivery.tray == tray) == @letters_seen_in(tray)
+  }
+
+  // The earliest comes first.
+  claim every later in 1..result.size { result[later - 1].tick <= result[later].tick }
+
   var found = List<Delivery>()
   for frame in @frames {
     for item in frame.items {
@@ -65,6 +72,10 @@ pub fn History.deliveries(self) -> List<Delivery> {
   }
 
   found
+}
+
+pub spec fn History.letters_seen_in(self, tray: Tray) -> Int {
+  @frames.sum(frame => frame.items.count(item => @room.tiles[item.square] == :tray(tray)))
 }
 
 // After this tick there's nothing more to watch. It's never before the hatch opens.

@@ -3,7 +3,7 @@ import ./frame { Post }
 import ./history { History }
 import ./letter { Letter, Stamp, candidates, could_emerge }
 import ./order { Complaint, Order, is_served }
-import ./room { Room }
+import ./room { Room, Tray }
 
 // One way that the day's post might turn out, and what's to be delivered if it does.
 pub data Mailbag { post: List<Post>, order: Order }
@@ -16,6 +16,14 @@ pub fn try_guess(room: Room, mailbag: Mailbag, guess: Letter?) -> Trial {
   claim result.guess == guess
   claim (result.outcome != :contradiction) == fits(room, mailbag, guess)
   claim (result.outcome == :filled) == (fits(room, mailbag, guess) and fills(room, mailbag, guess))
+
+  // No order counts as filled if a player could watch a second letter land, or an unwanted one.
+  claim if result.outcome == :filled {
+    every tray: Tray {
+      History(room, mailbag.post, guess).letters_seen_in(tray)
+        == if mailbag.order.wish_for(tray) is none { 0 } else { 1 }
+    }
+  }
 
   history = History(room, mailbag.post, guess)
   outcome: Outcome = if not history.is_consistent() {

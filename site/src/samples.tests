@@ -13,7 +13,8 @@ pub fn Sample.new(seed: u32) -> Sample {
   Sample { room, post: random_post(edit rng) }
 }
 
-// The fixtures may be anywhere, and the rest is nearly all pieces, where letters fork, meet and jam.
+// The fixtures may be anywhere, and the rest is nearly all pieces, where letters fork, meet and
+// jam.
 fn random_room(edit rng: random.Rng) -> Room {
   parts = every_part + [:copier, :copier, :copier, :trip_flap]
   loop {
