@@ -2,6 +2,10 @@
 import ./grid { Direction, Square }
 import ./letter { Letter }
 import ./room { Room, Tile }
+import ./rulebook {
+  are_rivals, awaits_copying, is_arrival, is_blocked, is_copy, is_done, is_due, is_frame_of,
+  is_part, is_shut, is_step, square_ahead, way_out,
+}
 
 // The chute lets a letter out at tick 0, and its hatch opens this many ticks later.
 pub const ticks_back = 10
@@ -32,9 +36,20 @@ pub type Frame {
   claim every later in 0..@items.size {
     every earlier in 0..later { @items[earlier].square != @items[later].square }
   }
+  // Each letter has an id of its own, and the older letter has the lower one.
+  claim every later in 0..@items.size {
+    every earlier in 0..later { @items[earlier].id < @items[later].id }
+  }
+  claim every item in @items { item.id < @next_id }
 
 pub fn Frame.first(room: Room, post: [Post], emerging: Letter?) -> Frame {
   claim result.tick == 0 and result.letter_on(room.chute) == emerging
+  claim is_frame_of(room, result) and result.raised_flaps.is_empty()
+  claim if is_due(post, 0, 0) {
+    result.posted == 1 and result.letter_on(room.slot) == post[0].letter
+  } else {
+    result.posted == 0 and result.letter_on(room.slot) is none
+  }
 
   var items = List<Item>()
   if emerging is some(letter) {
@@ -58,18 +73,109 @@ pub fn Frame.letter_on(self, square: Square) -> Letter? {
 // Moves each letter one square if it can. The search starts again from the oldest letter after
 // each move, so a queue moves up together, and the oldest letter wins a contested square.
 pub fn Frame.advance(edit self, room: Room, post: [Post]) {
-  claim @tick == old @tick + 1
+  proved require is_frame_of(room, self)
+  spec before = old self
+  spec in_play = before.items.filter(item => not is_done(room, before.tick, item))
+  claim @tick == before.tick + 1
 
-  // Once the emerging letter has had its tick to leave, the chute holds a letter only at tick 10.
-  claim if @tick > 1 and @tick != 10 {
+  // Once the emerging letter has left, the chute holds a letter only at tick 10.
+  claim if @tick != 10 {
     every item in @items { item.square != room.chute }
   }
 
+  // No letter vanishes. Each takes one step as its square directs, or stays just as it is if it
+  // can't.
+  claim in_play.size <= @items.size and every i, item in in_play {
+    if @items[i] == item {
+      is_blocked(room, self, square_ahead(room, before, item))
+    } else {
+      is_step(room, before, item, @items[i]) and not is_shut(room, @tick, @items[i].square)
+    }
+  }
+
+  // No letter takes a square that an older one wants.
+  claim every i, item in in_play {
+    if any older in 0..i { are_rivals(room, before, in_play[older], item) } { @items[i] == item }
+  }
+
+  // No letter comes from nowhere. A new one is either a copy or the next in the post.
+  claim every k in in_play.size..@items.size {
+    (@posted != before.posted and k == @items.size - 1)
+      or any item in in_play { awaits_copying(room, item) and is_copy(item, @items[k]) }
+  }
+
+  // A copier copies each letter that leaves it, apart from its own copies.
+  claim every i, item in in_play {
+    if awaits_copying(room, item) and @items[i] != item {
+      any k in in_play.size..@items.size { is_copy(item, @items[k]) }
+    }
+  }
+
+  // The post comes in order. It's never early, and it's late only if the slot is still full.
+  claim if @posted != before.posted {
+    @posted == before.posted + 1
+      and @items.size > in_play.size
+      and is_due(post, before.posted, @tick)
+      and is_arrival(room, post[before.posted], @items[@items.size - 1])
+  } else if is_due(post, before.posted, @tick) {
+    any item in @items { item.square == room.slot }
+  }
+
+  // A trip flap flips just when a letter leaves it.
+  claim every square: Square {
+    (@raised_flaps.has(square) != before.raised_flaps.has(square))
+      == (is_part(room, square, :trip_flap)
+        and any i, item in in_play { item.square == square and @items[i] != item })
+  }
+
   @items.retain(item => not has_left(room.tiles[item.square], @tick))
+  prove @items == in_play
   @tick += 1
 
   var moved = List<Int>()
   while @next_move(room, moved) is some((index, target)) {
+    invariant @tick == before.tick + 1 and @posted == before.posted and @items.size >= in_play.size
+    invariant every i, item in in_play {
+      if moved.has(item.id) {
+        is_step(room, before, item, @items[i])
+          and not is_shut(room, @tick, @items[i].square)
+          and @items[i] != item
+      } else {
+        @items[i] == item
+      }
+    }
+
+    invariant every i, item in in_play {
+      every older in 0..i {
+        if are_rivals(room, before, in_play[older], item) { not moved.has(item.id) }
+      }
+    }
+
+    invariant every k in in_play.size..@items.size {
+      moved.has(@items[k].id)
+        and any item in in_play { awaits_copying(room, item) and is_copy(item, @items[k]) }
+    }
+
+    invariant every item in in_play {
+      if awaits_copying(room, item) and moved.has(item.id) {
+        any k in in_play.size..@items.size { is_copy(item, @items[k]) }
+      }
+    }
+
+    invariant every square: Square {
+      (@raised_flaps.has(square) != before.raised_flaps.has(square))
+        == (is_part(room, square, :trip_flap)
+          and any item in in_play { item.square == square and moved.has(item.id) })
+    }
+
+    // The letter that emerges is the oldest and has a way out, so it makes the day's first move.
+    invariant if before.tick == 0 and in_play.first()?.square == room.chute {
+      moved.has(in_play[0].id)
+        or (moved.is_empty() and not is_blocked(room, self, square_ahead(room, self, in_play[0])))
+    }
+
+    prove index < in_play.size and @items[index] == in_play[index]
+    prove way_out(room, self, @items[index]) == way_out(room, before, in_play[index])
     moved.push(@items[index].id)
     if @move(room, index, target) is some(copy_id) { moved.push(copy_id) }
   }
@@ -84,6 +190,19 @@ fn has_left(tile: Tile, tick: Int) -> Bool {
 
 // Finds the oldest letter that can still move in this tick, and the square that it's going to.
 fn Frame.next_move(self, room: Room, moved: [Int]) -> (Size, Square)? {
+  claim if result is some((index, target)) {
+    index < @items.size
+      and not moved.has(@items[index].id)
+      and square_ahead(room, self, @items[index]) == target
+      and not is_blocked(room, self, target)
+  }
+
+  claim every i, item in @items {
+    if i < (result?.0 else @items.size) {
+      moved.has(item.id) or is_blocked(room, self, square_ahead(room, self, item))
+    }
+  }
+
   for index, item in @items {
     if moved.has(item.id) { continue }
     target = grid.neighbor(item.square, @exit_of(room, item)) else continue
@@ -94,6 +213,8 @@ fn Frame.next_move(self, room: Room, moved: [Int]) -> (Size, Square)? {
 }
 
 fn Frame.exit_of(self, room: Room, item: Item) -> Direction {
+  claim result == way_out(room, self, item)
+
   match room.tiles[item.square] {
     :slot(facing) | :chute(facing) => facing
     :piece(piece) => {
@@ -111,6 +232,8 @@ fn Frame.exit_of(self, room: Room, item: Item) -> Direction {
 }
 
 fn Frame.is_open(self, room: Room, square: Square) -> Bool {
+  claim result == not is_blocked(room, self, square)
+
   @letter_on(square) is none and match room.tiles[square] {
     :crate | :slot(_) => false
     :chute(_) => @tick == ticks_back
@@ -120,7 +243,25 @@ fn Frame.is_open(self, room: Room, square: Square) -> Bool {
 
 // A piece does its work as the letter leaves it. If that makes a copy, this returns the copy's id.
 fn Frame.move(edit self, room: Room, index: Size, target: Square) -> Int? {
-  proved require @letter_on(target) is none
+  proved require index < @items.size and @letter_on(target) is none
+  proved require square_ahead(room, self, @items[index]) == target
+  spec before = old self
+  spec mover = before.items[index]
+  claim @tick == before.tick and @posted == before.posted
+  claim (result is not none) == awaits_copying(room, mover)
+  claim @items.size == before.items.size + Int(result is not none)
+  claim is_step(room, before, mover, @items[index])
+  claim every i, other in before.items { i == index or @items[i] == other }
+  claim if result is some(id) {
+    id == before.next_id
+      and @items[before.items.size].id == id
+      and is_copy(mover, @items[before.items.size])
+  }
+
+  claim every square: Square {
+    (@raised_flaps.has(square) != before.raised_flaps.has(square))
+      == (square == mover.square and is_part(room, square, :trip_flap))
+  }
 
   item = copy @items[index]
   heading = @exit_of(room, item)
@@ -138,6 +279,10 @@ fn Frame.move(edit self, room: Room, index: Size, target: Square) -> Int? {
 }
 
 fn Frame.trip(edit self, square: Square) {
+  claim every other: Square {
+    (@raised_flaps.has(other) != old @raised_flaps.has(other)) == (other == square)
+  }
+
   if @raised_flaps.has(square) {
     @raised_flaps.retain(other => other != square)
   } else {
@@ -146,6 +291,16 @@ fn Frame.trip(edit self, square: Square) {
 }
 
 fn Frame.take_post(edit self, room: Room, post: [Post]) {
+  spec before = old self
+  claim if is_due(post, before.posted, before.tick) and before.letter_on(room.slot) is none {
+    @posted == before.posted + 1
+      and @items.size == before.items.size + 1
+      and @items[..before.items.size] == before.items
+      and is_arrival(room, post[before.posted], @items[before.items.size])
+  } else {
+    identical(self, before)
+  }
+
   next = post.get(@posted) else return
   if next.tick > @tick or @letter_on(room.slot) is not none { return }
   _ = @add(Item { id: 0, letter: next.letter, square: room.slot })

@@ -35,6 +35,13 @@ pub fn square_at(column: Int, row: Int) -> Square? {
 
 // This is none where there's a wall.
 pub fn neighbor(square: Square, direction: Direction) -> Square? {
+  claim match direction {
+    :east => if square % columns == columns - 1 { result is none } else { result == square + 1 }
+    :west => if square % columns == 0 { result is none } else { result == square - 1 }
+    :south => if square / columns == rows - 1 { result is none } else { result == square + columns }
+    :north => if square / columns == 0 { result is none } else { result == square - columns }
+  }
+
   square_at(column_of(square) + direction.across, row_of(square) + direction.down)
 }
 

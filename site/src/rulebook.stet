@@ -1,0 +1,95 @@
+// What the handbook says that each part does, for the claims in frame.stet and history.stet. None
+// of this is run, and it's kept apart from the code so that one slip can't change both.
+import ./frame { Frame, Item, Post }
+import ./grid { Direction, Square }
+import ./letter { Letter }
+import ./room { Part, Room }
+
+// A day begins with letters only in the chute and the slot, of which the chute's is the older.
+// After that, the chute is empty except at tick 10.
+pub spec fn is_frame_of(room: Room, frame: Frame) -> Bool {
+  frame.tick >= 0 and every i, item in frame.items {
+    if frame.tick == 0 {
+      item.square == room.slot or (item.square == room.chute and i == 0)
+    } else {
+      item.square != room.chute or frame.tick == 10
+    }
+  }
+}
+
+pub spec fn is_part(room: Room, square: Square, part: Part) -> Bool {
+  room.tiles[square] is :piece(piece) and piece.part == part
+}
+
+// A letter's day is over once it has fallen on the floor, landed in a tray or entered the chute.
+pub spec fn is_done(room: Room, tick: Int, item: Item) -> Bool {
+  room.tiles[item.square] is :floor | :tray(_) or (item.square == room.chute and tick == 10)
+}
+
+// A letter follows the arrow that it's on, unless a flap or a copier lets it go straight on.
+pub spec fn way_out(room: Room, frame: Frame, item: Item) -> Direction {
+  match room.tiles[item.square] {
+    :piece(piece) => match piece.part {
+      :flap(stamp) if not item.letter.has(stamp) => item.heading
+      :trip_flap if not frame.raised_flaps.has(item.square) => item.heading
+      :copier if not item.is_fresh_copy => item.heading
+      else => piece.facing
+    }
+    :slot(facing) | :chute(facing) => facing
+    else => item.heading
+  }
+}
+
+// This is none if the letter faces a wall.
+pub spec fn square_ahead(room: Room, frame: Frame, item: Item) -> Square? {
+  grid.neighbor(item.square, way_out(room, frame, item))
+}
+
+pub spec fn are_rivals(room: Room, frame: Frame, item: Item, other: Item) -> Bool {
+  square_ahead(room, frame, item) == square_ahead(room, frame, other)
+}
+
+// No letter can move onto this square at this tick.
+pub spec fn is_shut(room: Room, tick: Int, square: Square) -> Bool {
+  room.tiles[square] is :crate | :slot(_) or (square == room.chute and tick != 10)
+}
+
+pub spec fn is_blocked(room: Room, frame: Frame, ahead: Square?) -> Bool {
+  square = ahead else return true
+  is_shut(room, frame.tick, square) or any other in frame.items { other.square == square }
+}
+
+// The letter as it is once it has left its square.
+pub spec fn leaving(room: Room, item: Item) -> Letter {
+  if room.tiles[item.square] is :piece(piece) and piece.part is :stamper(stamp) {
+    item.letter.stamped(stamp)
+  } else {
+    item.letter
+  }
+}
+
+// `later` is the same letter as `item` of this frame, one square further on.
+pub spec fn is_step(room: Room, frame: Frame, item: Item, later: Item) -> Bool {
+  square_ahead(room, frame, item) == later.square
+    and later.heading == way_out(room, frame, item)
+    and later.letter == leaving(room, item)
+    and later.id == item.id
+    and later.is_from_chute == item.is_from_chute
+    and not later.is_fresh_copy
+}
+
+pub spec fn awaits_copying(room: Room, item: Item) -> Bool {
+  is_part(room, item.square, :copier) and not item.is_fresh_copy
+}
+
+pub spec fn is_copy(original: Item, other: Item) -> Bool {
+  other == Item { ..original, id: other.id, is_fresh_copy: true }
+}
+
+pub spec fn is_due(post: [Post], index: Size, tick: Int) -> Bool {
+  index < post.size and post[index].tick <= tick
+}
+
+pub spec fn is_arrival(room: Room, post: Post, item: Item) -> Bool {
+  item == Item { id: item.id, letter: post.letter, square: room.slot }
+}
