@@ -3,8 +3,8 @@ import ./grid { Direction, Square }
 import ./letter { Letter }
 import ./room { Room, Tile }
 import ./rulebook {
-  are_rivals, awaits_copying, is_arrival, is_blocked, is_copy, is_done, is_due, is_frame_of,
-  is_part, is_shut, is_step, square_ahead, way_out,
+  are_rivals, awaits_copying, follows, is_arrival, is_blocked, is_copy, is_due, is_frame_of,
+  is_opening, is_part, is_shut, is_step, square_ahead, still_in_play, way_out,
 }
 
 // The chute lets a letter out at tick 0, and its hatch opens this many ticks later.
@@ -44,12 +44,7 @@ pub type Frame {
 
 pub fn Frame.first(room: Room, post: [Post], emerging: Letter?) -> Frame {
   claim result.tick == 0 and result.letter_on(room.chute) == emerging
-  claim is_frame_of(room, result) and result.raised_flaps.is_empty()
-  claim if is_due(post, 0, 0) {
-    result.posted == 1 and result.letter_on(room.slot) == post[0].letter
-  } else {
-    result.posted == 0 and result.letter_on(room.slot) is none
-  }
+  claim is_opening(room, post, emerging, result)
 
   var items = List<Item>()
   if emerging is some(letter) {
@@ -75,59 +70,15 @@ pub fn Frame.letter_on(self, square: Square) -> Letter? {
 pub fn Frame.advance(edit self, room: Room, post: [Post]) {
   proved require is_frame_of(room, self)
   spec before = old self
-  spec in_play = before.items.filter(item => not is_done(room, before.tick, item))
   claim @tick == before.tick + 1
+  claim follows(room, post, before, self)
 
   // Once the emerging letter has left, the chute holds a letter only at tick 10.
   claim if @tick != 10 {
     every item in @items { item.square != room.chute }
   }
 
-  // No letter vanishes. Each takes one step as its square directs, or stays just as it is if it
-  // can't.
-  claim in_play.size <= @items.size and every i, item in in_play {
-    if @items[i] == item {
-      is_blocked(room, self, square_ahead(room, before, item))
-    } else {
-      is_step(room, before, item, @items[i]) and not is_shut(room, @tick, @items[i].square)
-    }
-  }
-
-  // No letter takes a square that an older one wants.
-  claim every i, item in in_play {
-    if any older in 0..i { are_rivals(room, before, in_play[older], item) } { @items[i] == item }
-  }
-
-  // No letter comes from nowhere. A new one is either a copy or the next in the post.
-  claim every k in in_play.size..@items.size {
-    (@posted != before.posted and k == @items.size - 1)
-      or any item in in_play { awaits_copying(room, item) and is_copy(item, @items[k]) }
-  }
-
-  // A copier copies each letter that leaves it, apart from its own copies.
-  claim every i, item in in_play {
-    if awaits_copying(room, item) and @items[i] != item {
-      any k in in_play.size..@items.size { is_copy(item, @items[k]) }
-    }
-  }
-
-  // The post comes in order. It's never early, and it's late only if the slot is still full.
-  claim if @posted != before.posted {
-    @posted == before.posted + 1
-      and @items.size > in_play.size
-      and is_due(post, before.posted, @tick)
-      and is_arrival(room, post[before.posted], @items[@items.size - 1])
-  } else if is_due(post, before.posted, @tick) {
-    any item in @items { item.square == room.slot }
-  }
-
-  // A trip flap flips just when a letter leaves it.
-  claim every square: Square {
-    (@raised_flaps.has(square) != before.raised_flaps.has(square))
-      == (is_part(room, square, :trip_flap)
-        and any i, item in in_play { item.square == square and @items[i] != item })
-  }
-
+  spec in_play = still_in_play(room, before)
   @items.retain(item => not has_left(room.tiles[item.square], @tick))
   prove @items == in_play
   @tick += 1

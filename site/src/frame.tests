@@ -97,7 +97,7 @@ fn modeled_move(room: Room, before: Frame, item: Item) -> Item? {
   moved
 }
 
-fn still_in_play(room: Room, before: Frame) -> List<Item> {
+fn remaining(room: Room, before: Frame) -> List<Item> {
   before.items.filter(item => before.tick == 0 or room.tiles[item.square] is :slot(_) | :piece(_))
 }
 
@@ -107,7 +107,7 @@ fn will_move(room: Room, before: Frame, item: Item, behind: [Item]) -> Bool {
   if behind.has(item) or room.tiles[target] is :crate | :slot(_) { return false }
   if target == room.chute and before.tick != 9 { return false }
 
-  items = still_in_play(room, before)
+  items = remaining(room, before)
   rivals = items.filter(other => modeled_move(room, before, other)?.square == target)
   if rivals.any(rival => rival.id < item.id) { return false }
 
@@ -121,7 +121,7 @@ fn is_copied(room: Room, item: Item) -> Bool {
 
 fn expect_as_modeled(room: Room, post: [Post], before: Frame, after: Frame) {
   var kept = List<Item>(), added = List<Item>(), raised = Set.of(before.raised_flaps)
-  for item in still_in_play(room, before) {
+  for item in remaining(room, before) {
     if modeled_move(room, before, item) is some(moved) and will_move(room, before, item, []) {
       kept.push(moved)
       if is_copied(room, item) { added.push(Item { ..item, id: 0, is_fresh_copy: true }) }

@@ -2,6 +2,7 @@
 import ./frame { Frame, Post, ticks_back }
 import ./letter { Letter, Stamp }
 import ./room { Room, Tray }
+import ./rulebook { follows, is_frame_of, is_opening }
 
 pub const closing_tick = 16
 
@@ -15,9 +16,25 @@ pub type History { pub readonly room: Room, pub readonly frames: List<Frame> }
 pub fn History.new(room: Room, post: [Post], guess: Letter?) -> History {
   claim result.emerged() == guess and result.room == room
 
+  // The day begins with this guess and this post, and each tick follows from the one before.
+  claim is_opening(room, post, guess, result.frames[0])
+  claim every tick in 0..closing_tick {
+    follows(room, post, result.frames[tick], result.frames[tick + 1])
+  }
+
+  claim every frame in result.frames { is_frame_of(room, frame) }
+
   var frame = Frame.first(room, post, guess)
   var frames: List<Frame> = [frame]
-  for _ in 0..closing_tick {
+  for now in 0..closing_tick {
+    invariant frames.size == now + 1 and frames[now] == frame
+    invariant is_opening(room, post, guess, frames[0])
+    invariant every tick in 0..=now {
+      frames[tick].tick == tick and is_frame_of(room, frames[tick])
+    }
+
+    invariant every tick in 0..now { follows(room, post, frames[tick], frames[tick + 1]) }
+
     frame.advance(room, post)
     frames.push(frame)
   }

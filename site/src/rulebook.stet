@@ -5,6 +5,89 @@ import ./grid { Direction, Square }
 import ./letter { Letter }
 import ./room { Part, Room }
 
+// At tick 0 the room has just the letter that emerges, and the first of the post if that's due.
+pub spec fn is_opening(room: Room, post: [Post], emerging: Letter?, frame: Frame) -> Bool {
+  frame.tick == 0
+    and is_frame_of(room, frame)
+    and frame.raised_flaps.is_empty()
+    and frame.letter_on(room.chute) == emerging
+    and if is_due(post, 0, 0) {
+      frame.posted == 1 and frame.letter_on(room.slot) == post[0].letter
+    } else {
+      frame.posted == 0 and frame.letter_on(room.slot) is none
+    }
+}
+
+pub spec fn follows(room: Room, post: [Post], before: Frame, after: Frame) -> Bool {
+  after.tick == before.tick + 1
+    and letters_move(room, before, after)
+    and oldest_goes_first(room, before, after)
+    and newcomers_are_explained(room, before, after)
+    and copiers_copy(room, before, after)
+    and trip_flaps_flip(room, before, after)
+    and post_arrives(room, post, before, after)
+}
+
+// No letter vanishes. Each takes one step as its square directs, or stays just as it is if it can't.
+pub spec fn letters_move(room: Room, before: Frame, after: Frame) -> Bool {
+  in_play = still_in_play(room, before)
+  in_play.size <= after.items.size and every i, item in in_play {
+    if after.items[i] == item {
+      is_blocked(room, after, square_ahead(room, before, item))
+    } else {
+      is_step(room, before, item, after.items[i]) and not is_shut(room, after.tick, after.items[i].square)
+    }
+  }
+}
+
+// No letter takes a square that an older one wants.
+pub spec fn oldest_goes_first(room: Room, before: Frame, after: Frame) -> Bool {
+  in_play = still_in_play(room, before)
+  in_play.size <= after.items.size and every i, item in in_play {
+    if any older in 0..i { are_rivals(room, before, in_play[older], item) } { after.items[i] == item }
+  }
+}
+
+// No letter comes from nowhere. A new one is either a copy or the next in the post.
+pub spec fn newcomers_are_explained(room: Room, before: Frame, after: Frame) -> Bool {
+  in_play = still_in_play(room, before)
+  every k in in_play.size..after.items.size {
+    (after.posted != before.posted and k == after.items.size - 1)
+      or any item in in_play { awaits_copying(room, item) and is_copy(item, after.items[k]) }
+  }
+}
+
+// A copier copies each letter that leaves it, apart from its own copies.
+pub spec fn copiers_copy(room: Room, before: Frame, after: Frame) -> Bool {
+  in_play = still_in_play(room, before)
+  in_play.size <= after.items.size and every i, item in in_play {
+    if awaits_copying(room, item) and after.items[i] != item {
+      any k in in_play.size..after.items.size { is_copy(item, after.items[k]) }
+    }
+  }
+}
+
+// A trip flap flips just when a letter leaves it.
+pub spec fn trip_flaps_flip(room: Room, before: Frame, after: Frame) -> Bool {
+  in_play = still_in_play(room, before)
+  in_play.size <= after.items.size and every square: Square {
+    (after.raised_flaps.has(square) != before.raised_flaps.has(square))
+      == (is_part(room, square, :trip_flap) and any i, item in in_play { item.square == square and after.items[i] != item })
+  }
+}
+
+// The post comes in order. It's never early, and it's late only if the slot is still full.
+pub spec fn post_arrives(room: Room, post: [Post], before: Frame, after: Frame) -> Bool {
+  if after.posted == before.posted {
+    not is_due(post, before.posted, after.tick) or any item in after.items { item.square == room.slot }
+  } else {
+    after.posted == before.posted + 1
+      and after.items.size > still_in_play(room, before).size
+      and is_due(post, before.posted, after.tick)
+      and is_arrival(room, post[before.posted], after.items[after.items.size - 1])
+  }
+}
+
 // A day begins with letters only in the chute and the slot, of which the chute's is the older.
 // After that, the chute is empty except at tick 10.
 pub spec fn is_frame_of(room: Room, frame: Frame) -> Bool {
@@ -24,6 +107,10 @@ pub spec fn is_part(room: Room, square: Square, part: Part) -> Bool {
 // A letter's day is over once it has fallen on the floor, landed in a tray or entered the chute.
 pub spec fn is_done(room: Room, tick: Int, item: Item) -> Bool {
   room.tiles[item.square] is :floor | :tray(_) or (item.square == room.chute and tick == 10)
+}
+
+pub spec fn still_in_play(room: Room, frame: Frame) -> [Item] {
+  frame.items.filter(item => not is_done(room, frame.tick, item))
 }
 
 // A letter follows the arrow that it's on, unless a flap or a copier lets it go straight on.
