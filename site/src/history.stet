@@ -1,8 +1,9 @@
 // A history is one whole day in the mail room, given a guess at what comes out of the chute.
 import ./frame { Frame, Post, ticks_back }
 import ./letter { Letter, Stamp }
+import ./origins { first_at_hatch, has_origin }
 import ./room { Room, Tray }
-import ./rulebook { follows, is_frame_of, is_opening }
+import ./rulebook { follows, is_frame_of, is_opening, leaving }
 
 pub const closing_tick = 16
 
@@ -24,6 +25,15 @@ pub fn History.new(room: Room, post: [Post], guess: Letter?) -> History {
 
   claim every frame in result.frames { is_frame_of(room, frame) }
 
+  // What enters the chute is the oldest letter that was at its hatch at tick 9, if there was one.
+  claim match first_at_hatch(room, result.frames[9]) {
+    some(item) => result.entered() == leaving(room, item)
+    none => result.entered() is none
+  }
+
+  // Nothing is sent back that wasn't posted in time, unless it came out of the chute.
+  claim if result.entered() is some(letter) { has_origin(room, post, guess, 10, letter) }
+
   var frame = Frame.first(room, post, guess)
   var frames: List<Frame> = [frame]
   for now in 0..closing_tick {
@@ -34,11 +44,16 @@ pub fn History.new(room: Room, post: [Post], guess: Letter?) -> History {
     }
 
     invariant every tick in 0..now { follows(room, post, frames[tick], frames[tick + 1]) }
+    invariant every earlier in frames {
+      every item in earlier.items { has_origin(room, post, guess, earlier.tick, item.letter) }
+    }
 
     frame.advance(room, post)
+    proof origins.origins_last(room, post, guess, frames[now], frame)
     frames.push(frame)
   }
 
+  proof origins.hatch_takes_the_first(room, post, frames[9], frames[10])
   History { room, frames }
 }
 

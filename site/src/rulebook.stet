@@ -28,14 +28,16 @@ pub spec fn follows(room: Room, post: [Post], before: Frame, after: Frame) -> Bo
     and post_arrives(room, post, before, after)
 }
 
-// No letter vanishes. Each takes one step as its square directs, or stays just as it is if it can't.
+// No letter vanishes. Each takes one step as its square directs, or stays just as it is if it
+// can't.
 pub spec fn letters_move(room: Room, before: Frame, after: Frame) -> Bool {
   in_play = still_in_play(room, before)
   in_play.size <= after.items.size and every i, item in in_play {
     if after.items[i] == item {
       is_blocked(room, after, square_ahead(room, before, item))
     } else {
-      is_step(room, before, item, after.items[i]) and not is_shut(room, after.tick, after.items[i].square)
+      is_step(room, before, item, after.items[i])
+        and not is_shut(room, after.tick, after.items[i].square)
     }
   }
 }
@@ -44,7 +46,9 @@ pub spec fn letters_move(room: Room, before: Frame, after: Frame) -> Bool {
 pub spec fn oldest_goes_first(room: Room, before: Frame, after: Frame) -> Bool {
   in_play = still_in_play(room, before)
   in_play.size <= after.items.size and every i, item in in_play {
-    if any older in 0..i { are_rivals(room, before, in_play[older], item) } { after.items[i] == item }
+    if any older in 0..i { are_rivals(room, before, in_play[older], item) } {
+      after.items[i] == item
+    }
   }
 }
 
@@ -72,14 +76,16 @@ pub spec fn trip_flaps_flip(room: Room, before: Frame, after: Frame) -> Bool {
   in_play = still_in_play(room, before)
   in_play.size <= after.items.size and every square: Square {
     (after.raised_flaps.has(square) != before.raised_flaps.has(square))
-      == (is_part(room, square, :trip_flap) and any i, item in in_play { item.square == square and after.items[i] != item })
+      == (is_part(room, square, :trip_flap)
+        and any i, item in in_play { item.square == square and after.items[i] != item })
   }
 }
 
 // The post comes in order. It's never early, and it's late only if the slot is still full.
 pub spec fn post_arrives(room: Room, post: [Post], before: Frame, after: Frame) -> Bool {
   if after.posted == before.posted {
-    not is_due(post, before.posted, after.tick) or any item in after.items { item.square == room.slot }
+    not is_due(post, before.posted, after.tick)
+      or any item in after.items { item.square == room.slot }
   } else {
     after.posted == before.posted + 1
       and after.items.size > still_in_play(room, before).size
