@@ -3,6 +3,7 @@ import ./frame { Post }
 import ./history { History }
 import ./letter { Letter, Stamp, candidates, could_emerge }
 import ./order { Complaint, Order, is_served }
+import ./origins { has_stamper }
 import ./room { Room, Tray }
 
 // One way that the day's post might turn out, and what's to be delivered if it does.
@@ -13,7 +14,7 @@ pub data Trial { guess: Letter?, entered: Letter?, outcome: Outcome }
 pub type Verdict = solved | paradox | unfilled
 
 pub fn try_guess(room: Room, mailbag: Mailbag, guess: Letter?) -> Trial {
-  claim result.guess == guess
+  claim result.guess == guess and result.entered == History(room, mailbag.post, guess).entered()
   claim (result.outcome != :contradiction) == fits(room, mailbag, guess)
   claim (result.outcome == :filled) == (fits(room, mailbag, guess) and fills(room, mailbag, guess))
 
@@ -39,6 +40,11 @@ pub fn try_guess(room: Room, mailbag: Mailbag, guess: Letter?) -> Trial {
 
 pub fn try_all(room: Room, mailbag: Mailbag, stamps: [Stamp]) -> List<Trial> {
   claim result.map(trial => trial.guess) == candidates(stamps)
+
+  // Whatever enters the chute in one try comes out of it in another.
+  claim if lists_all_stamps(stamps, room, mailbag) {
+    every trial in result { any other in result { other.guess == trial.entered } }
+  }
 
   candidates(stamps).map(guess => try_guess(room, mailbag, guess))
 }
@@ -102,4 +108,11 @@ spec fn fills(room: Room, mailbag: Mailbag, guess: Letter?) -> Bool {
 
 spec fn has_history(room: Room, mailbag: Mailbag, stamps: [Stamp]) -> Bool {
   any guess: Letter? { could_emerge(guess, stamps) and fits(room, mailbag, guess) }
+}
+
+// These stamps include all that the post has, and all that the room can add.
+pub spec fn lists_all_stamps(stamps: [Stamp], room: Room, mailbag: Mailbag) -> Bool {
+  every stamp: Stamp {
+    if has_stamper(room, stamp) or any post in mailbag.post { post.letter.has(stamp) } { stamps.has(stamp) }
+  }
 }

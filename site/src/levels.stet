@@ -5,6 +5,7 @@ import ./inquiry { Mailbag }
 import ./letter { Letter }
 import ./level { Level }
 import ./order { Order, Wish }
+import ./plan { room_of }
 import ./room { every_part }
 
 pub const all: List<Level> = [
@@ -46,13 +47,13 @@ const yesterdays_post = Level {
     + "out at tick 0. Drag from the chute to tray A, and start the machine.",
   mailbags: [bag([at(5, plain)], a: wish(plain, 4))],
   par: 7,
-  fixtures: """
+  fixtures: room_of("""
     .. .. .. .. .. .. .. ## ##
     P> .. .. .. .. .. .. .. ##
     .. .. .. .. C> .. .. .. ..
     .. .. .. .. .. .. .. TA ..
     ## ## .. .. .. .. .. .. ..
-    """,
+    """),
   head_start: """
     .. .. .. .. .. .. .. ## ##
     P> -> -> -> -v .. .. .. ##
@@ -73,13 +74,13 @@ const return_of_post = Level {
   stock: [:stamper(:reply)],
   mailbags: [bag([at(3, plain)], a: wish(reply, 1))],
   par: 6,
-  fixtures: """
+  fixtures: room_of("""
     .. .. .. ## .. .. .. .. ##
     .. P> .. ## .. .. .. .. ..
     .. .. .. ## .. C> TA .. ..
     .. .. .. .. .. .. .. .. ..
     ## .. .. .. .. .. .. ## ##
-    """,
+    """),
 }
 
 const sorted_in_advance = Level {
@@ -93,13 +94,13 @@ const sorted_in_advance = Level {
   stock: [:stamper(:reply), :flap(:red)],
   mailbags: [bag([at(6, red)], a: wish(red_reply, 5)), bag([at(6, plain)], b: wish(plain, 5))],
   par: 9,
-  fixtures: """
+  fixtures: room_of("""
     ## ## .. .. .. .. TA .. ..
     .. .. .. .. .. .. .. .. ..
     P> .. .. C> .. .. ## .. ##
     .. .. .. .. .. .. .. .. ..
     ## .. .. .. .. .. TB .. ..
-    """,
+    """),
 }
 
 const jumping_the_queue = Level {
@@ -116,13 +117,13 @@ const jumping_the_queue = Level {
     bag([at(3, blue), at(5, red)], a: wish(red, 2), b: wish(blue, closing_tick)),
   ],
   par: 10,
-  fixtures: """
+  fixtures: room_of("""
     ## .. .. .. .. .. .. .. ##
     .. .. .. .. .. C> .. TA ..
     .. P> .. .. ## .. .. .. ..
     .. .. .. .. .. .. .. TB ..
     ## ## .. .. .. .. .. .. ..
-    """,
+    """),
 }
 
 const grandfather_letter = Level {
@@ -136,13 +137,13 @@ const grandfather_letter = Level {
   stock: [:trip_flap],
   mailbags: [bag([at(4, plain)], a: wish(plain, 3))],
   par: 3,
-  fixtures: """
+  fixtures: room_of("""
     ## ## .. .. .. .. .. .. ##
     ## .. .. ## Cv .. .. .. ..
     .. .. .. P> tv .. .. .. ..
     .. .. .. ## .. .. .. .. ..
     ## .. .. .. TA .. .. ## ##
-    """,
+    """),
   head_start: """
     ## ## .. .. .. .. .. .. ##
     ## .. .. ## Cv -< .. .. ..
@@ -166,13 +167,13 @@ const the_forecast = Level {
     bag([at(0, plain)], b: wish(plain, 5)),
   ],
   par: 6,
-  fixtures: """
+  fixtures: room_of("""
     ## .. .. .. .. .. .. .. ##
     .. .. .. .. Cv .. .. .. ..
     .. P> .. .. .. .. TB .. ..
     .. .. .. .. .. .. .. .. ..
     ## ## .. .. TA .. .. .. ##
-    """,
+    """),
 }
 
 const carbon_copy = Level {
@@ -186,13 +187,13 @@ const carbon_copy = Level {
   stock: [:stamper(:reply), :stamper(:blue), :copier],
   mailbags: [bag([at(6, plain)], a: wish(blue_reply, 5), b: wish(blue, 5))],
   par: 6,
-  fixtures: """
+  fixtures: room_of("""
     .. .. .. .. .. .. .. ## ##
     ## .. TB .. .. .. .. .. ..
     .. .. .. .. C< .. .. .. P<
     .. TA .. .. .. .. .. .. ..
     .. .. .. .. .. ## .. .. ##
-    """,
+    """),
 }
 
 const uninvited_guests = Level {
@@ -206,13 +207,13 @@ const uninvited_guests = Level {
   stock: [:stamper(:red), :stamper(:blue)],
   mailbags: [bag([at(6, plain)], a: wish(red_and_blue, 5))],
   par: 5,
-  fixtures: """
+  fixtures: room_of("""
     ## .. .. .. .. .. .. .. ##
     .. .. .. -v -< .. .. .. ..
     P> .. .. C> c^ .. .. .. TA
     .. .. .. .. .. .. .. .. ..
     ## ## .. .. .. .. .. .. ##
-    """,
+    """),
   head_start: """
     ## .. .. .. .. .. .. .. ##
     .. .. .. -v -< .. .. .. ..
@@ -234,13 +235,13 @@ const nobody_wrote = Level {
   stock: [:flap(:reply), :trip_flap, :copier],
   mailbags: [bag([at(2, plain)], a: wish(reply, closing_tick))],
   par: 9,
-  fixtures: """
+  fixtures: room_of("""
     ## .. .. .. .. .. .. .. ##
     .. .. .. .. Cv .. .. .. ..
     .. P> .. .. .. .. .. .. ..
     .. .. .. .. .. .. .. .. ..
     ## .. .. .. .. .. .. TA ##
-    """,
+    """),
 }
 
 const out_of_the_blue = Level {
@@ -255,13 +256,13 @@ const out_of_the_blue = Level {
   stock: [:stamper(:red), :flap(:red), :flap(:blue), :copier],
   mailbags: [bag([at(6, plain)], a: wish(blue, closing_tick))],
   par: 10,
-  fixtures: """
+  fixtures: room_of("""
     ## .. .. .. .. .. .. .. ##
     .. .. .. .. .. .. .. .. ..
     P> .. .. C> .. .. .. .. TA
     .. .. .. .. .. .. .. .. ..
     ## ## .. .. .. .. .. .. ..
-    """,
+    """),
 }
 
 const only_if_asked = Level {
@@ -275,13 +276,13 @@ const only_if_asked = Level {
   stock: [:flap(:reply), :flap(:reply), :trip_flap, :trip_flap, :copier],
   mailbags: [bag([at(4, plain)], a: wish(reply, 3)), bag([])],
   par: 8,
-  fixtures: """
+  fixtures: room_of("""
     ## .. .. .. .. .. .. .. ##
     .. .. .. .. .. Cv .. .. ..
     .. .. P> .. .. .. .. .. ..
     .. .. .. .. .. .. TA .. ..
     ## ## .. .. .. .. .. .. ##
-    """,
+    """),
 }
 
 const after_hours = Level {
@@ -297,11 +298,11 @@ const after_hours = Level {
     bag([at(0, red), at(4, blue)], a: wish(red, closing_tick), b: wish(blue, closing_tick)),
   ],
   par: 12,
-  fixtures: """
+  fixtures: room_of("""
     .. .. .. .. .. .. .. .. TA
     .. .. .. .. .. .. .. .. ..
     P> .. .. .. C> .. .. .. ..
     .. .. .. .. .. .. .. .. ..
     .. .. .. .. .. .. .. .. TB
-    """,
+    """),
 }

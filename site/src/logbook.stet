@@ -14,6 +14,8 @@ pub data Logbook is Json {
 
 // The saved pieces are laid again one by one, so any that break the level's rules are left out.
 pub fn Logbook.machine_for(self, level: Level) -> Machine {
+  claim level.owns(result)
+
   pieces = @machines.get(level.id) else return level.first_machine()
   var machine = level.empty_machine()
   for square, piece in pieces { _ = machine.place(square, piece) }

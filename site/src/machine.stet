@@ -16,6 +16,8 @@ pub type Machine {
     part == :belt
       or @pieces.values().count(piece => piece.part == part) <= @stock.count(other => other == part)
   }
+  // Building never changes what the level gave.
+  claim every method { @fixtures == old @fixtures and @stock == old @stock }
 
 pub fn Machine.new(fixtures: Room, stock: [Part]) -> Machine {
   Machine { fixtures, stock, pieces: Map() }

@@ -6,8 +6,7 @@ import ./level { Level }
 import ./room { Tray }
 
 pub view OrderSlip(level: Level, number: Int, pieces: Int, best: Int?) {
-  live tiles = level.empty_machine().fixtures.tiles
-  live trays = Tray.all.filter(tray => @tiles.has(:tray(tray)))
+  live trays = Tray.all.filter(tray => level.fixtures.tiles.has(:tray(tray)))
 
   <section id="order-slip" class="slip light" aria-label="The order">
     <p class="serial">"Order no. {number}"</p>
