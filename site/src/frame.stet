@@ -1,5 +1,5 @@
 // The mail room at one tick, and how it gets to the next.
-import ./grid { Direction, Square }
+import ./grid { Direction, Square, square_count }
 import ./letter { Letter }
 import ./room { Room, Tile }
 import ./rulebook {
@@ -30,7 +30,7 @@ pub type Frame {
   pub readonly items: List<Item>,
   pub readonly raised_flaps: List<Square> = [],
   pub readonly posted: Size = 0,
-  next_id: Int = 1,
+  pub readonly next_id: Int = 1,
 }
   // A square holds one letter at most, so only one can ever enter the chute.
   claim every later in 0..@items.size {
@@ -41,6 +41,7 @@ pub type Frame {
     every earlier in 0..later { @items[earlier].id < @items[later].id }
   }
   claim every item in @items { item.id < @next_id }
+  claim @items.size <= square_count
 
 pub fn Frame.first(room: Room, post: [Post], emerging: Letter?) -> Frame {
   claim result.tick == 0 and result.letter_on(room.chute) == emerging
@@ -69,6 +70,7 @@ pub fn Frame.letter_on(self, square: Square) -> Letter? {
 // each move, so a queue moves up together, and the oldest letter wins a contested square.
 pub fn Frame.advance(edit self, room: Room, post: [Post]) {
   proved require is_frame_of(room, self)
+  proved require @tick < Int.max_value() and @next_id + square_count < Int.max_value()
   spec before = old self
   claim @tick == before.tick + 1
   claim follows(room, post, before, self)
@@ -78,6 +80,10 @@ pub fn Frame.advance(edit self, room: Room, post: [Post]) {
     every item in @items { item.square != room.chute }
   }
 
+  claim @next_id <= before.next_id + square_count
+  claim never panics
+  claim terminates
+
   spec in_play = still_in_play(room, before)
   @items.retain(item => not has_left(room.tiles[item.square], @tick))
   prove @items == in_play
@@ -85,6 +91,8 @@ pub fn Frame.advance(edit self, room: Room, post: [Post]) {
 
   var moved = List<Int>()
   while @next_move(room, moved) is some((index, target)) {
+    decreases in_play.count(item => not moved.has(item.id))
+    invariant @next_id == before.next_id + @items.size - in_play.size
     invariant @tick == before.tick + 1 and @posted == before.posted and @items.size >= in_play.size
     invariant every i, item in in_play {
       if moved.has(item.id) {
@@ -127,8 +135,15 @@ pub fn Frame.advance(edit self, room: Room, post: [Post]) {
 
     prove index < in_play.size and @items[index] == in_play[index]
     prove way_out(room, self, @items[index]) == way_out(room, before, in_play[index])
+    spec moved_before = moved
     moved.push(@items[index].id)
     if @move(room, index, target) is some(copy_id) { moved.push(copy_id) }
+    proof count_differs_at(
+      in_play,
+      index,
+      item => not moved_before.has(item.id),
+      item => not moved.has(item.id),
+    )
   }
 
   @take_post(room, post)
@@ -201,6 +216,7 @@ fn Frame.move(edit self, room: Room, index: Size, target: Square) -> Int? {
   claim @tick == before.tick and @posted == before.posted
   claim (result is not none) == awaits_copying(room, mover)
   claim @items.size == before.items.size + Int(result is not none)
+  claim @next_id == before.next_id + Int(result is not none)
   claim is_step(room, before, mover, @items[index])
   claim every i, other in before.items { i == index or @items[i] == other }
   claim if result is some(id) {
@@ -263,6 +279,7 @@ fn Frame.add(edit self, item: Item) -> Int {
   proved require @letter_on(item.square) is none
 
   @items.push(Item { ..item, id: @next_id })
+  proof pigeonhole_in_range(@items, other => other.square, 0, square_count)
   @next_id += 1
   @next_id - 1
 }

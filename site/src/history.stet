@@ -1,5 +1,6 @@
 // A history is one whole day in the mail room, given a guess at what comes out of the chute.
 import ./frame { Frame, Post, ticks_back }
+import ./grid { square_count }
 import ./letter { Letter, Stamp }
 import ./origins { first_at_hatch, has_origin }
 import ./room { Room, Tray }
@@ -16,6 +17,8 @@ pub type History { pub readonly room: Room, pub readonly frames: List<Frame> }
 
 pub fn History.new(room: Room, post: [Post], guess: Letter?) -> History {
   claim result.emerged() == guess and result.room == room
+  claim never panics
+  claim terminates
 
   // The day begins with this guess and this post, and each tick follows from the one before.
   claim is_opening(room, post, guess, result.frames[0])
@@ -38,6 +41,7 @@ pub fn History.new(room: Room, post: [Post], guess: Letter?) -> History {
   var frames: List<Frame> = [frame]
   for now in 0..closing_tick {
     invariant frames.size == now + 1 and frames[now] == frame
+    invariant frame.next_id <= 2 + now * square_count
     invariant is_opening(room, post, guess, frames[0])
     invariant every tick in 0..=now {
       frames[tick].tick == tick and is_frame_of(room, frames[tick])
@@ -94,6 +98,8 @@ pub fn History.deliveries(self) -> List<Delivery> {
 
   // The earliest comes first.
   claim every later in 1..result.size { result[later - 1].tick <= result[later].tick }
+
+  claim never panics
 
   var found = List<Delivery>()
   for frame in @frames {

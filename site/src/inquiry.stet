@@ -43,7 +43,9 @@ pub fn try_all(room: Room, mailbag: Mailbag, stamps: [Stamp]) -> List<Trial> {
 
   // Whatever enters the chute in one try comes out of it in another.
   claim if lists_all_stamps(stamps, room, mailbag) {
-    every trial in result { any other in result { other.guess == trial.entered } }
+    every trial in result {
+      any other in result { other.guess == trial.entered }
+    }
   }
 
   candidates(stamps).map(guess => try_guess(room, mailbag, guess))
@@ -113,6 +115,8 @@ spec fn has_history(room: Room, mailbag: Mailbag, stamps: [Stamp]) -> Bool {
 // These stamps include all that the post has, and all that the room can add.
 pub spec fn lists_all_stamps(stamps: [Stamp], room: Room, mailbag: Mailbag) -> Bool {
   every stamp: Stamp {
-    if has_stamper(room, stamp) or any post in mailbag.post { post.letter.has(stamp) } { stamps.has(stamp) }
+    if has_stamper(room, stamp) or any post in mailbag.post { post.letter.has(stamp) } {
+      stamps.has(stamp)
+    }
   }
 }
