@@ -41,7 +41,8 @@ pub type Frame {
     every earlier in 0..later { @items[earlier].id < @items[later].id }
   }
   claim every item in @items { item.id < @next_id }
-  claim @items.size <= square_count
+  claim @raised_flaps.all_distinct(square => square)
+  claim @items.size <= square_count and @raised_flaps.size <= square_count
 
 pub fn Frame.first(room: Room, post: [Post], emerging: Letter?) -> Frame {
   claim result.tick == 0 and result.letter_on(room.chute) == emerging
@@ -69,14 +70,13 @@ pub fn Frame.letter_on(self, square: Square) -> Letter? {
 // Moves each letter one square if it can. The search starts again from the oldest letter after
 // each move, so a queue moves up together, and the oldest letter wins a contested square.
 pub fn Frame.advance(edit self, room: Room, post: [Post]) {
-  proved require is_frame_of(room, self)
-  proved require @tick < Int.max_value() and @next_id + square_count < Int.max_value()
+  require @tick < Int.max_value() and @next_id + square_count < Int.max_value()
   spec before = old self
   claim @tick == before.tick + 1
   claim follows(room, post, before, self)
 
   // Once the emerging letter has left, the chute holds a letter only at tick 10.
-  claim if @tick != 10 {
+  claim if (@tick > 1 or is_frame_of(room, before)) and @tick != 10 {
     every item in @items { item.square != room.chute }
   }
 
@@ -127,8 +127,13 @@ pub fn Frame.advance(edit self, room: Room, post: [Post]) {
           and any item in in_play { item.square == square and moved.has(item.id) })
     }
 
+    // The list stays short, which tells other proofs that this can't run out of memory.
+    invariant moved.size + 2 * in_play.count(item => not moved.has(item.id)) <= 2 * in_play.size
+
     // The letter that emerges is the oldest and has a way out, so it makes the day's first move.
-    invariant if before.tick == 0 and in_play.first()?.square == room.chute {
+    invariant if before.tick == 0
+        and is_frame_of(room, before)
+        and in_play.first()?.square == room.chute {
       moved.has(in_play[0].id)
         or (moved.is_empty() and not is_blocked(room, self, square_ahead(room, self, in_play[0])))
     }
@@ -254,6 +259,7 @@ fn Frame.trip(edit self, square: Square) {
     @raised_flaps.retain(other => other != square)
   } else {
     @raised_flaps.push(square)
+    proof pigeonhole_in_range(@raised_flaps, other => other, 0, square_count)
   }
 }
 

@@ -102,8 +102,14 @@ pub fn History.deliveries(self) -> List<Delivery> {
   claim never panics
 
   var found = List<Delivery>()
-  for frame in @frames {
-    for item in frame.items {
+  for tick, frame in @frames {
+    // The list stays short, which tells other proofs that this can't run out of memory.
+    invariant found.size <= tick * square_count
+
+    for index, item in frame.items {
+      // It grows by one at most for each letter.
+      invariant found.size <= tick * square_count + index
+
       :tray(tray) = @room.tiles[item.square] else continue
       found.push(Delivery { tick: frame.tick, tray, letter: item.letter })
     }

@@ -14,7 +14,7 @@ pub data Trial { guess: Letter?, entered: Letter?, outcome: Outcome }
 pub type Verdict = solved | paradox | unfilled
 
 pub fn try_guess(room: Room, mailbag: Mailbag, guess: Letter?) -> Trial {
-  claim result.guess == guess and result.entered == History(room, mailbag.post, guess).entered()
+  claim result.guess == guess and is_faithful(room, mailbag, result)
   claim (result.outcome != :contradiction) == fits(room, mailbag, guess)
   claim (result.outcome == :filled) == (fits(room, mailbag, guess) and fills(room, mailbag, guess))
 
@@ -38,8 +38,19 @@ pub fn try_guess(room: Room, mailbag: Mailbag, guess: Letter?) -> Trial {
   Trial { guess, entered: history.entered(), outcome }
 }
 
+pub proof fn what_enters_could_emerge(
+  room: Room,
+  mailbag: Mailbag,
+  stamps: [Stamp],
+  guess: Letter?,
+) {
+  require lists_all_stamps(stamps, room, mailbag) and could_emerge(guess, stamps)
+  claim could_emerge(History(room, mailbag.post, guess).entered(), stamps)
+}
+
 pub fn try_all(room: Room, mailbag: Mailbag, stamps: [Stamp]) -> List<Trial> {
   claim result.map(trial => trial.guess) == candidates(stamps)
+  claim every trial in result { is_faithful(room, mailbag, trial) }
 
   // Whatever enters the chute in one try comes out of it in another.
   claim if lists_all_stamps(stamps, room, mailbag) {
@@ -98,17 +109,30 @@ fn judge_mailbag(room: Room, mailbag: Mailbag, stamps: [Stamp]) -> Verdict {
   verdict
 }
 
+// The trial says just what comes of running the day with its guess.
+pub spec fn is_faithful(room: Room, mailbag: Mailbag, trial: Trial) -> Bool {
+  trial.entered == History(room, mailbag.post, trial.guess).entered()
+    and (trial.outcome != :contradiction) == (trial.entered == trial.guess)
+    and match trial.outcome {
+      :contradiction => true
+      :filled => fills(room, mailbag, trial.guess)
+      :unfilled(complaint) => not fills(room, mailbag, trial.guess)
+        and mailbag.order.complaint(History(room, mailbag.post, trial.guess).deliveries())
+          == complaint
+    }
+}
+
 // What goes into the chute is the very thing that was guessed to come out.
-spec fn fits(room: Room, mailbag: Mailbag, guess: Letter?) -> Bool {
+pub spec fn fits(room: Room, mailbag: Mailbag, guess: Letter?) -> Bool {
   History(room, mailbag.post, guess).entered() == guess
 }
 
-spec fn fills(room: Room, mailbag: Mailbag, guess: Letter?) -> Bool {
+pub spec fn fills(room: Room, mailbag: Mailbag, guess: Letter?) -> Bool {
   deliveries = History(room, mailbag.post, guess).deliveries()
   is_served(:a, mailbag.order.a, deliveries) and is_served(:b, mailbag.order.b, deliveries)
 }
 
-spec fn has_history(room: Room, mailbag: Mailbag, stamps: [Stamp]) -> Bool {
+pub spec fn has_history(room: Room, mailbag: Mailbag, stamps: [Stamp]) -> Bool {
   any guess: Letter? { could_emerge(guess, stamps) and fits(room, mailbag, guess) }
 }
 

@@ -37,7 +37,7 @@ pub fn could_emerge(candidate: Letter?, stamps: [Stamp]) -> Bool {
 
 // Everything that could come out of the chute, beginning with nothing at all.
 pub fn candidates(stamps: [Stamp]) -> List<Letter?> {
-  claim result.has(none)
+  claim result.has(none) and result.all_distinct(candidate => candidate)
   claim every candidate: Letter? { result.has(candidate) == could_emerge(candidate, stamps) }
 
   everything: List<Letter?> = [

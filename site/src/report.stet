@@ -1,11 +1,25 @@
 // What starting a machine found out, and which of its histories are worth playing.
-import ./inquiry { Trial, Verdict, try_all }
-import ./letter { Letter, describe }
-import ./level { Level }
+import ./inquiry { Mailbag, Trial, Verdict, fills, fits, is_faithful, judge, try_all }
+import ./letter { Letter, Stamp, could_emerge, describe }
+import ./level { Level, stamps_suffice }
 import ./machine { Machine }
+import ./room { Room }
 
 pub data Finding { mailbag: Int, trial: Trial }
-pub data Report { verdict: Verdict, findings: List<Finding> }
+
+pub type Report {
+  pub readonly room: Room,
+  pub readonly mailbags: List<Mailbag>,
+  pub readonly verdict: Verdict,
+  pub readonly findings: List<Finding>,
+}
+  // Each finding is what really comes of its guess, in this room and with its own mailbag.
+  claim every finding in @findings { is_true_of(@room, @mailbags, finding) }
+  // Whatever enters the chute in one try comes out of it in another.
+  claim every finding in @findings { was_tried(@findings, finding.mailbag, finding.trial.entered) }
+  claim @verdict == verdict_from(@findings, @mailbags.size)
+  claim @mailbags.size > 0
+    and every mailbag in 0..@mailbags.size { was_tried(@findings, mailbag, none) }
 
 // A contradiction has two tracks. The upper one supposes the guess, and the lower one supposes
 // whatever went into the chute on the upper.
@@ -13,15 +27,117 @@ pub type Track = upper | lower
 pub data Scene { finding: Finding, track: Track = :upper }
 
 pub fn Report.new(level: Level, machine: Machine) -> Report {
+  require level.owns(machine)
+  claim result.room == machine.room() and result.mailbags == level.mailbags
+  claim result.verdict == level.verdict_on(machine)
+
+  claim tries_each_once(result.findings, level.mailbags.size, level.stamps)
+  claim never panics
+
   room = machine.room()
+  findings = findings_in(room, level.mailbags, level.stamps)
+  proof stamps_suffice(level, machine)
+  prove every finding in findings { could_emerge(finding.trial.entered, level.stamps) } by {
+    inquiry.what_enters_could_emerge(
+      room,
+      level.mailbags[finding.mailbag],
+      level.stamps,
+      finding.trial.guess,
+    )
+  }
+
+  prove could_emerge(none, level.stamps)
+  proof judge_agrees(room, level.mailbags, level.stamps, findings)
+  Report { room, mailbags: level.mailbags, verdict: level.verdict_on(machine), findings }
+}
+
+fn findings_in(room: Room, mailbags: [Mailbag], stamps: [Stamp]) -> List<Finding> {
+  claim every finding in result { is_true_of(room, mailbags, finding) }
+  claim tries_each_once(result, mailbags.size, stamps)
+
   var findings = List<Finding>()
-  for index, mailbag in level.mailbags {
-    for trial in try_all(room, mailbag, level.stamps) {
-      findings.push(Finding { mailbag: index, trial })
+  for index, mailbag in mailbags {
+    invariant every finding in findings { is_true_of(room, mailbags, finding) }
+    invariant tries_each_once(findings, index, stamps)
+
+    more = try_all(room, mailbag, stamps).map(trial => Finding { mailbag: index, trial })
+    prove every guess: Letter? {
+      if could_emerge(guess, stamps) { was_tried(more, index, guess) }
+    }
+
+    findings.append(more)
+  }
+
+  findings
+}
+
+// The judge makes its own tries, and these are the same.
+proof fn judge_agrees(room: Room, mailbags: [Mailbag], stamps: [Stamp], findings: [Finding]) {
+  require every finding in findings { is_true_of(room, mailbags, finding) }
+  require tries_each_once(findings, mailbags.size, stamps)
+  claim judge(room, mailbags, stamps) == verdict_from(findings, mailbags.size)
+
+  prove every finding in findings {
+    finding.fits() == fits(room, mailbags[finding.mailbag], finding.trial.guess)
+      and (finding.trial.outcome == :filled)
+        == (finding.fits() and fills(room, mailbags[finding.mailbag], finding.trial.guess))
+  }
+
+  prove every finding in findings {
+    if finding.fits() { inquiry.has_history(room, mailbags[finding.mailbag], stamps) }
+  }
+
+  prove every index, mailbag in mailbags {
+    every guess: Letter? {
+      if could_emerge(guess, stamps) and fits(room, mailbag, guess) {
+        any finding in findings {
+          finding.mailbag == index
+            and finding.fits()
+            and (finding.trial.outcome == :filled) == fills(room, mailbag, guess)
+        }
+      }
     }
   }
 
-  Report { verdict: level.verdict_on(machine), findings }
+  prove every index, mailbag in mailbags {
+    has_history(findings, index) == inquiry.has_history(room, mailbag, stamps)
+  }
+}
+
+// The verdict that a player would work out from the list.
+spec fn verdict_from(findings: [Finding], mailbag_count: Size) -> Verdict {
+  if any mailbag in 0..mailbag_count { not has_history(findings, mailbag) } { return :paradox }
+  if any finding in findings { finding.trial.outcome is :unfilled(_) } {
+    :unfilled
+  } else {
+    :solved
+  }
+}
+
+// Each mailbag is tried once with everything that could emerge, and with nothing else.
+spec fn tries_each_once(findings: [Finding], mailbag_count: Size, stamps: [Stamp]) -> Bool {
+  (every finding in findings {
+    finding.mailbag < mailbag_count and could_emerge(finding.trial.guess, stamps)
+  })
+    and findings.all_distinct(finding => (finding.mailbag, finding.trial.guess))
+    and every mailbag in 0..mailbag_count {
+      every guess: Letter? {
+        if could_emerge(guess, stamps) { was_tried(findings, mailbag, guess) }
+      }
+    }
+}
+
+spec fn is_true_of(room: Room, mailbags: [Mailbag], finding: Finding) -> Bool {
+  0 <= finding.mailbag < mailbags.size
+    and is_faithful(room, mailbags[finding.mailbag], finding.trial)
+}
+
+spec fn was_tried(findings: [Finding], mailbag: Int, guess: Letter?) -> Bool {
+  any finding in findings { finding.mailbag == mailbag and finding.trial.guess == guess }
+}
+
+fn has_history(findings: [Finding], mailbag: Int) -> Bool {
+  findings.any(finding => finding.mailbag == mailbag and finding.fits())
 }
 
 pub fn Finding.fits(self) -> Bool { @trial.outcome != :contradiction }
@@ -41,7 +157,7 @@ pub fn Report.reel(self) -> List<Scene> {
 // Where no history fits, each guess leads to another, so following them ends up going round in a
 // circle. This gives a guess on that circle.
 fn Report.paradox(self) -> Finding? {
-  var current = try @findings.first_where(finding => not @has_history(finding.mailbag))
+  var current = try @findings.first_where(finding => not has_history(@findings, finding.mailbag))
   var seen = List<Finding>()
   while not seen.has(current) {
     seen.push(current)
@@ -49,10 +165,6 @@ fn Report.paradox(self) -> Finding? {
   }
 
   current
-}
-
-fn Report.has_history(self, mailbag: Int) -> Bool {
-  @findings.any(finding => finding.mailbag == mailbag and finding.fits())
 }
 
 fn Report.consequence_of(self, cause: Finding) -> Finding {

@@ -1,6 +1,6 @@
-import ./helpers { plain, red }
-import ./inquiry { Outcome }
+import ./helpers { at, plain, red, room_with }
 import ./levels
+import ./order { Order }
 import ./room { Piece }
 
 fn played(report: Report) -> List<Text> {
@@ -29,20 +29,27 @@ test "every history that fits is played, and those that fail come first" {
       + "Tray A never gets a red and blue question."
 }
 
-fn leads_to(mailbag: Int, guess: Letter?, entered: Letter?) -> Finding {
-  outcome: Outcome = if guess == entered { :filled } else { :contradiction }
-  Finding { mailbag, trial: Trial { guess, entered, outcome } }
-}
-
 test "the paradox that's shown is the circle itself, in the mailbag that has it" {
-  report = Report {
-    verdict: :paradox,
-    findings: [
-      leads_to(0, none, plain), leads_to(0, plain, plain), leads_to(0, red, plain),
-      leads_to(1, none, red), leads_to(1, plain, red), leads_to(1, red, plain),
+  // A red letter that emerges is dropped, and a plain one is stamped red and beats the post back
+  // in.
+  level = Level {
+    ..levels.all[0],
+    stamps: [:red],
+    mailbags: [
+      Mailbag { post: [], order: Order {} },
+      Mailbag { post: [at(0, plain)], order: Order {} },
     ],
+    fixtures: room_with("""
+      .. .. .. .. .. .. .. .. ..
+      P> -> C> r^ -v .. .. .. ..
+      .. .. -^ R< -<
+      """),
   }
 
-  expect played(report) == ["a red question, upper", "a red question, lower"]
+  report = Report(level, level.empty_machine())
+  expect report.findings.map(finding => finding.trial.entered)
+    == [none, red, none, plain, red, plain]
+  expect played(report) == ["a plain question, upper", "a plain question, lower"]
+  expect report.reel().all(scene => scene.finding.mailbag == 1)
   expect report.explanation().starts_with("No history fits with mailbag 2.")
 }

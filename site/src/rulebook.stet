@@ -112,7 +112,7 @@ pub spec fn is_part(room: Room, square: Square, part: Part) -> Bool {
 
 // A letter's day is over once it has fallen on the floor, landed in a tray or entered the chute.
 pub spec fn is_done(room: Room, tick: Int, item: Item) -> Bool {
-  room.tiles[item.square] is :floor | :tray(_) or (item.square == room.chute and tick == 10)
+  room.tiles[item.square] is :floor | :tray(_) or (item.square == room.chute and tick > 0)
 }
 
 pub spec fn still_in_play(room: Room, frame: Frame) -> [Item] {
