@@ -1,7 +1,6 @@
 // A started machine: the candidates are tried one by one, and then its histories are played.
 import ./history { History, closing_tick }
-import ./letter { Letter }
-import ./report { Finding, Report, Scene, Track }
+import ./report { Report, Scene, Track }
 import ./workshop
 
 const time_to_try = 140ms
@@ -22,12 +21,21 @@ var reels_played = 0
 
 pub live is_trying = @report is some(report) and @tried < report.findings.size
 pub live scene: Scene? = @reel.get(@scene_index)
-pub live upper = @scene.map(shown => history_of(shown.finding, shown.finding.trial.guess))
-pub live lower = @scene.map(shown => history_of(shown.finding, shown.finding.trial.entered))
+pub live upper = history_on(:upper)
+pub live lower = history_on(:lower)
 pub live on_stage = if @scene?.track == :lower { @lower } else { @upper }
 
-fn history_of(finding: Finding, guess: Letter?) -> History {
-  History(workshop.machine.room(), workshop.level.mailbags[finding.mailbag].post, guess)
+// What's shown is never about another level, or a machine that has since been changed.
+tested claim match @report {
+  some(shown) => shown.room == workshop.machine.room()
+    and shown.mailbags == workshop.level.mailbags
+    and @reel.all(played => shown.findings.has(played.finding))
+  none => @reel.is_empty()
+}
+
+fn history_on(track: Track) -> History? {
+  shown = try @report
+  shown.history_of(Scene { finding: try @scene?.finding, track })
 }
 
 pub action start() {

@@ -1,4 +1,5 @@
 // What starting a machine found out, and which of its histories are worth playing.
+import ./history { History }
 import ./inquiry { Mailbag, Trial, Verdict, fills, fits, is_faithful, judge, try_all }
 import ./letter { Letter, Stamp, could_emerge, describe }
 import ./level { Level, stamps_suffice }
@@ -143,24 +144,82 @@ fn has_history(findings: [Finding], mailbag: Int) -> Bool {
 pub fn Finding.fits(self) -> Bool { @trial.outcome != :contradiction }
 
 pub fn Finding.scenes(self) -> List<Scene> {
+  claim every scene in result { scene.finding == self }
+  claim result.map(scene => scene.track)
+    == if @fits() { [Track.upper] } else { [Track.upper, :lower] }
+
   upper = Scene { finding: self }
   if @fits() { [upper] } else { [upper, Scene { finding: self, track: :lower }] }
 }
 
 // This is every history that fits, with the failures first, or else the paradox.
 pub fn Report.reel(self) -> List<Scene> {
+  // Each history that fits is played once, and no other.
+  claim if @verdict != :paradox {
+    is_permutation(result.map(scene => scene.finding), @findings.filter(finding => finding.fits()))
+      and every scene in result { scene.track == :upper }
+  }
+
+  claim every later in 1..result.size {
+    if result[later - 1].finding.trial.outcome == :filled {
+      result[later].finding.trial.outcome == :filled
+    }
+  }
+
+  // A paradox is shown as both tracks of one try, from a mailbag that has no history.
+  claim if @verdict == :paradox {
+    any finding in @findings {
+      not has_history(@findings, finding.mailbag)
+        and result == [Scene { finding, track: :upper }, Scene { finding, track: :lower }]
+    }
+  }
+
+  // A player always has something to watch, and it never seems to say the opposite of the verdict.
+  claim result.size > 0 and every scene in result {
+    @findings.has(scene.finding) and @history_of(scene).is_consistent() == (@verdict != :paradox)
+  }
+
+  claim never panics
+  claim terminates
+
   if @paradox() is some(finding) { return finding.scenes() }
   fitting = @findings.filter(finding => finding.fits())
   fitting.sorted_by(finding => finding.trial.outcome == :filled).map(finding => Scene { finding })
 }
 
+// The day that's played for a scene.
+pub fn Report.history_of(self, scene: Scene) -> History {
+  require @findings.has(scene.finding)
+  spec tried = scene.finding.trial
+  claim result == History(@room, @mailbags[scene.finding.mailbag].post, result.emerged())
+  claim match scene.track {
+    :upper => result.emerged() == tried.guess and result.entered() == tried.entered
+    :lower => result.emerged() == tried.entered
+  }
+
+  trial = scene.finding.trial
+  guess = if scene.track == :upper { trial.guess } else { trial.entered }
+  History(@room, @mailbags[scene.finding.mailbag].post, guess)
+}
+
 // Where no history fits, each guess leads to another, so following them ends up going round in a
 // circle. This gives a guess on that circle.
 fn Report.paradox(self) -> Finding? {
+  claim (result is not none) == (@verdict == :paradox)
+  claim if result is some(found) {
+    @findings.has(found) and not has_history(@findings, found.mailbag)
+  }
+
   var current = try @findings.first_where(finding => not has_history(@findings, finding.mailbag))
   var seen = List<Finding>()
   while not seen.has(current) {
+    decreases @findings.size - seen.size
+    invariant @findings.has(current) and not has_history(@findings, current.mailbag)
+    invariant seen.all_distinct(finding => finding)
+      and every finding in seen { @findings.has(finding) }
+
     seen.push(current)
+    proof pigeonhole(seen, finding => finding, @findings)
     current = @consequence_of(current)
   }
 
@@ -168,6 +227,12 @@ fn Report.paradox(self) -> Finding? {
 }
 
 fn Report.consequence_of(self, cause: Finding) -> Finding {
+  proved require @findings.has(cause)
+  claim @findings.has(result)
+    and result.mailbag == cause.mailbag
+    and result.trial.guess == cause.trial.entered
+  claim never panics
+
   @findings.first_where(
     other => other.mailbag == cause.mailbag and other.trial.guess == cause.trial.entered
   ) else panic("a letter entered the chute that wasn't tried")

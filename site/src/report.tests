@@ -53,3 +53,26 @@ test "the paradox that's shown is the circle itself, in the mailbag that has it"
   expect report.reel().all(scene => scene.finding.mailbag == 1)
   expect report.explanation().starts_with("No history fits with mailbag 2.")
 }
+
+test "a paradox's lower track begins with what went in on the upper" {
+  level = levels.all[4]
+  report = Report(level, level.first_machine())
+  histories = report.reel().map(scene => report.history_of(scene))
+  expect histories.map(day => day.emerged()) == [none, plain]
+  expect histories.map(day => day.entered()) == [plain, none]
+}
+
+test "an order that fails with only the second mailbag says so, and plays that one first" {
+  level = levels.all[5]
+  report = Report(level, level.machine_from("""
+    ## .. .. .. .. .. .. .. ##
+    .. .. .. .. Cv .. .. .. ..
+    .. P> -> r^ -v .. TB .. ..
+    .. .. .. .. -v .. .. .. ..
+    ## ## .. .. TA .. .. .. ##
+    """))
+  expect report.reel().map(scene => scene.finding.mailbag) == [1, 0]
+  expect report.explanation()
+    == "2 histories fit, but the order fails when nothing comes out with mailbag 2. "
+      + "Tray A gets a plain question at tick 5, which is one too many."
+}
