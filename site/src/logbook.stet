@@ -35,6 +35,13 @@ pub fn Logbook.credit(edit self, level: Level, machine: Machine) {
     @fewest_pieces.get(id) is some(now) and now <= before
   }
 
+  // Nor do they get a score that they haven't earned, or lose a machine.
+  claim every id, now in @fewest_pieces {
+    now == old @fewest_pieces.get(id) or (id == level.id and now == machine.pieces.size)
+  }
+
+  claim identical(self, Logbook { ..old self, fewest_pieces: @fewest_pieces })
+
   if level.verdict_on(machine) != :solved { return }
   count = machine.pieces.size
   @fewest_pieces[level.id] = min(count, @fewest_pieces.get(level.id) else count)

@@ -32,6 +32,18 @@ pub fn Machine.spare(self, part: Part) -> Int? {
 // Lays a piece in place of any that's there, or else says why it can't.
 pub fn Machine.place(edit self, square: Square, piece: Piece) -> Refusal? {
   claim if result is none { @pieces.get(square) == piece } else { identical(self, old self) }
+  claim every other: Square {
+    other == square or @pieces.get(other) == old @pieces.get(other)
+  }
+
+  // It's refused only for the reason that it gives.
+  claim (result == :fixture) == (@fixtures.tiles[square] != :floor)
+  claim if result == :out_of_stock {
+    piece.part != :belt
+      and @pieces.get(square)?.part != piece.part
+      and @pieces.values().count(laid => laid.part == piece.part)
+        == @stock.count(part => part == piece.part)
+  }
 
   if @fixtures.tiles[square] != :floor { return :fixture }
   is_same_part = @pieces.get(square)?.part == piece.part
@@ -41,6 +53,10 @@ pub fn Machine.place(edit self, square: Square, piece: Piece) -> Refusal? {
 }
 
 pub fn Machine.remove(edit self, square: Square) -> Refusal? {
+  claim every other: Square {
+    @pieces.get(other) == if other == square { none } else { old @pieces.get(other) }
+  }
+
   if @fixtures.tiles[square] != :floor { return :fixture }
   _ = @pieces.swap_remove(square)
   none
