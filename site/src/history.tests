@@ -64,3 +64,16 @@ test "in any machine, no letter jumps, vanishes, loses a stamp or comes from now
     }
   }
 }
+
+test "in any machine, playback doesn't stop before the last delivery or the last move" (
+  seed: u32,
+  guess: Letter?,
+) {
+  Sample { room, post } = Sample(seed)
+  history = History(room, post, guess)
+  last = history.last_busy_tick()
+  expect last >= 10 and history.deliveries().all(delivery => delivery.tick <= last)
+  for frame in history.frames[last..] {
+    expect frame.items.all(item => history.frames[last].items.has(item))
+  }
+}
