@@ -75,7 +75,8 @@ pub fn Frame.advance(edit self, room: Room, post: [Post]) {
   claim @tick == before.tick + 1
   claim follows(room, post, before, self)
 
-  // Once the emerging letter has left, the chute holds a letter only at tick 10.
+  // The emerging letter leaves at tick 1, and from then on the chute holds a letter only at
+  // tick 10.
   claim if (@tick > 1 or is_frame_of(room, before)) and @tick != 10 {
     every item in @items { item.square != room.chute }
   }

@@ -41,8 +41,6 @@ pub fn History.new(room: Room, post: [Post], guess: Letter?) -> History {
   var frames: List<Frame> = [frame]
   for now in 0..closing_tick {
     invariant frames.size == now + 1 and frames[now] == frame
-    invariant frame.next_id <= 2 + now * square_count
-    invariant is_opening(room, post, guess, frames[0])
     invariant every tick in 0..=now {
       frames[tick].tick == tick and is_frame_of(room, frames[tick])
     }

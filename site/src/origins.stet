@@ -44,14 +44,6 @@ pub proof fn origins_last(room: Room, post: [Post], guess: Letter?, before: Fram
   prove every item in still_in_play(room, before) {
     has_origin(room, post, guess, after.tick, item.letter)
   }
-
-  prove every item in still_in_play(room, before) {
-    could_become(room, item.letter, leaving(room, item))
-  }
-
-  prove every item in still_in_play(room, before) {
-    has_origin(room, post, guess, after.tick, leaving(room, item))
-  }
 }
 
 pub proof fn hatch_takes_the_first(room: Room, post: [Post], before: Frame, after: Frame) {

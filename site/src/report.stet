@@ -6,6 +6,8 @@ import ./level { Level, stamps_suffice }
 import ./machine { Machine }
 import ./room { Room }
 
+part proofs/report
+
 pub data Finding { mailbag: Int, trial: Trial }
 
 pub type Report {
@@ -31,23 +33,13 @@ pub fn Report.new(level: Level, machine: Machine) -> Report {
   require level.owns(machine)
   claim result.room == machine.room() and result.mailbags == level.mailbags
   claim result.verdict == level.verdict_on(machine)
-
   claim tries_each_once(result.findings, level.mailbags.size, level.stamps)
   claim never panics
 
   room = machine.room()
   findings = findings_in(room, level.mailbags, level.stamps)
   proof stamps_suffice(level, machine)
-  prove every finding in findings { could_emerge(finding.trial.entered, level.stamps) } by {
-    inquiry.what_enters_could_emerge(
-      room,
-      level.mailbags[finding.mailbag],
-      level.stamps,
-      finding.trial.guess,
-    )
-  }
-
-  prove could_emerge(none, level.stamps)
+  proof consequences_were_tried(room, level.mailbags, level.stamps, findings)
   proof judge_agrees(room, level.mailbags, level.stamps, findings)
   Report { room, mailbags: level.mailbags, verdict: level.verdict_on(machine), findings }
 }
@@ -59,6 +51,8 @@ fn findings_in(room: Room, mailbags: [Mailbag], stamps: [Stamp]) -> List<Finding
   var findings = List<Finding>()
   for index, mailbag in mailbags {
     invariant every finding in findings { is_true_of(room, mailbags, finding) }
+
+    // The mailbags before this one are done.
     invariant tries_each_once(findings, index, stamps)
 
     more = try_all(room, mailbag, stamps).map(trial => Finding { mailbag: index, trial })
@@ -70,39 +64,6 @@ fn findings_in(room: Room, mailbags: [Mailbag], stamps: [Stamp]) -> List<Finding
   }
 
   findings
-}
-
-// The judge makes its own tries, and these are the same.
-proof fn judge_agrees(room: Room, mailbags: [Mailbag], stamps: [Stamp], findings: [Finding]) {
-  require every finding in findings { is_true_of(room, mailbags, finding) }
-  require tries_each_once(findings, mailbags.size, stamps)
-  claim judge(room, mailbags, stamps) == verdict_from(findings, mailbags.size)
-
-  prove every finding in findings {
-    finding.fits() == fits(room, mailbags[finding.mailbag], finding.trial.guess)
-      and (finding.trial.outcome == :filled)
-        == (finding.fits() and fills(room, mailbags[finding.mailbag], finding.trial.guess))
-  }
-
-  prove every finding in findings {
-    if finding.fits() { inquiry.has_history(room, mailbags[finding.mailbag], stamps) }
-  }
-
-  prove every index, mailbag in mailbags {
-    every guess: Letter? {
-      if could_emerge(guess, stamps) and fits(room, mailbag, guess) {
-        any finding in findings {
-          finding.mailbag == index
-            and finding.fits()
-            and (finding.trial.outcome == :filled) == fills(room, mailbag, guess)
-        }
-      }
-    }
-  }
-
-  prove every index, mailbag in mailbags {
-    has_history(findings, index) == inquiry.has_history(room, mailbag, stamps)
-  }
 }
 
 // The verdict that a player would work out from the list.
@@ -214,9 +175,9 @@ fn Report.paradox(self) -> Finding? {
   var seen = List<Finding>()
   while not seen.has(current) {
     decreases @findings.size - seen.size
+
+    // Following a guess never leaves its mailbag.
     invariant @findings.has(current) and not has_history(@findings, current.mailbag)
-    invariant seen.all_distinct(finding => finding)
-      and every finding in seen { @findings.has(finding) }
 
     seen.push(current)
     proof pigeonhole(seen, finding => finding, @findings)
