@@ -66,6 +66,12 @@ test "two letters that meet head on both wait" {
     == ["a red question on C1", "a plain question on B1"]
 }
 
+test "letters that fill a ring of belts all wait" {
+  post = [at(0, red), at(1, plain), at(2, plain), at(3, plain)]
+  seen = seen_at(each(4, 5, 6), "P> -> -v .. Cv .. .. .. .. .. -^ -<", post)
+  expect seen.size == 4 and seen[0] == "a red question on B2"
+}
+
 // The rest of this file is a model of one tick, written from the handbook. Where the real code
 // moves letters one at a time, this asks of each letter whether its way will be clear.
 
