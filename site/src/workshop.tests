@@ -69,6 +69,21 @@ test "saved pieces that break a level's rules are left out" {
     == ["belt facing west", "bare floor", "chute facing east"]
 }
 
+test "a saved piece that can't be read doesn't cost another order its machine or its score" {
+  tab = open_tab("/")
+  lay(tab, "F3", "right right down")
+  player.start(tab)
+  tab.click("Order 2")
+  tab.click("Reply stamper")
+  lay(tab, "A1", "down")
+  tab.click("Order 1 solved at par")
+  text = try tab.stored(:local, "logbook")
+  expect text.contains("stamper")
+  tab.store(:local, "logbook", text.replace("stamper", "shredder"))
+  tab.reload()
+  expect tab.texts(css(".slip dd")) == ["7", "7", "7"]
+}
+
 test "a level can still be solved when the storage is damaged or full" {
   tab = open_tab("/")
   if each(true, false) { tab.store(:local, "logbook", "torn") } else { tab.set_storage_full(true) }
