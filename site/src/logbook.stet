@@ -12,6 +12,8 @@ pub data Logbook is Json {
   fewest_pieces: Map<Text, Int> = Map(),
 }
 
+pub fn from_text(text: Str) -> Logbook? { json.try_decode<Logbook>(text) }
+
 // The saved pieces are laid again one by one, so any that break the level's rules are left out.
 pub fn Logbook.machine_for(self, level: Level) -> Machine {
   claim level.owns(result)

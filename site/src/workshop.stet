@@ -13,7 +13,12 @@ import ./stroke { Stroke, Tool }
 // A stroke isn't part of the machine until its pointer is lifted.
 data Drag { pointer: Int, stroke: Stroke }
 
-live saved = storage.slot("logbook", Logbook {}, on.outside_change: follow_other_tab())
+live saved = storage.slot(
+  "logbook",
+  Logbook {},
+  from_text: logbook.from_text,
+  on.outside_change: follow_other_tab(),
+)
 
 pub var level_index: Int = levels.all.find_where(it => it.id == @saved.value.open_level) else 0
 pub var machine = @saved.value.machine_for(levels.all[@level_index])

@@ -84,6 +84,15 @@ test "a saved piece that can't be read doesn't cost another order its machine or
   expect tab.texts(css(".slip dd")) == ["7", "7", "7"]
 }
 
+test "the player is told if none of their work can be read" {
+  warning = "Your saved machines and scores couldn’t be read, so the game has started afresh."
+  tab = open_tab("/")
+  expect not tab.is_visible(warning)
+  tab.store(:local, "logbook", each("torn", "[]", `{"machines":{"yesterdays-post":[[0,`))
+  tab.reload()
+  expect tab.is_visible(warning)
+}
+
 test "a level can still be solved when the storage is damaged or full" {
   tab = open_tab("/")
   if each(true, false) { tab.store(:local, "logbook", "torn") } else { tab.set_storage_full(true) }
