@@ -12,7 +12,34 @@ pub data Logbook is Json {
   fewest_pieces: Map<Text, Int> = Map(),
 }
 
-pub fn from_text(text: Str) -> Logbook? { json.try_decode<Logbook>(text) }
+pub fn from_text(text: Str) -> Logbook? { json.try_decode<Logbook>(text) else salvage(text) }
+
+// Each piece and each score is read by itself, so one that makes no sense doesn't spoil the rest.
+fn salvage(text: Str) -> Logbook? {
+  saved = json.parse(text) catch _ { return none }
+  if saved.root().as_object() is none { return none }
+
+  var book = Logbook { open_level: saved.at("open_level").as_text() else "" }
+  for entry in saved.at("machines").as_object() else json.no_members {
+    book.machines[entry.name] = readable_pieces(entry.value.as_list() else continue)
+  }
+
+  for entry in saved.at("fewest_pieces").as_object() else json.no_members {
+    book.fewest_pieces[entry.name] = entry.value.as_int() else continue
+  }
+
+  book
+}
+
+fn readable_pieces(pairs: json.Items) -> Map<Square, Piece> {
+  var pieces = Map<Square, Piece>()
+  for pair in copy pairs {
+    (square, piece) = pair.decode<(Square, Piece)>() catch _ { continue }
+    pieces[square] = piece
+  }
+
+  pieces
+}
 
 // The saved pieces are laid again one by one, so any that break the level's rules are left out.
 pub fn Logbook.machine_for(self, level: Level) -> Machine {

@@ -35,6 +35,15 @@ pub live can_redo = @edits.can_redo()
 // The machine as it would be if the pointer were lifted now.
 pub live preview = if @drag is some(drag) { after(drag.stroke).0 } else { @machine }
 
+task warn_of_lost_work {
+  run while @saved.is_unreadable
+
+  toasts.show(
+    "Your saved machines and scores couldn’t be read, so the game has started afresh.",
+    kind: :warning,
+  )
+}
+
 pub fn open_level(index: Int) {
   if index == @level_index { return }
   @level_index = index
