@@ -91,3 +91,11 @@ test "resetting the room brings back the machine that it came with, and can be u
   tab.click("Undo")
   expect standing_on(tab, "E4") == "belt facing east"
 }
+
+test "a reset can still be undone after a look at another order" {
+  tab = open_tab("/")
+  lay(tab, "F3", "right right down")
+  for control in ["Reset the room", "Order 2", "Order 1"] { tab.click(control) }
+  tab.press("ctrl+z")
+  expect standing_on(tab, "F3") == "belt facing east"
+}
