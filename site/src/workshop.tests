@@ -1,5 +1,6 @@
-import test_tabs { css, open_tab, wait }
-import ./player { lay, standing_on }
+import random
+import test_tabs { BrowserTab, css, open_tab, wait }
+import ./player { lay, square, standing_on }
 
 with test_tabs
 
@@ -100,4 +101,58 @@ test "a level can still be solved when the storage is damaged or full" {
   lay(tab, "F3", "right right down")
   player.start(tab)
   expect player.verdict(tab)[0] == "Delivered"
+}
+
+// The rest of this file is a model of Undo, in which each order has its own past and future.
+
+type Move = build | reset | undo | redo | go_to_other_order | build_in_other_tab
+
+data Versions { past: List<Text> = [], future: List<Text> = [] }
+
+fn version_in(tab: BrowserTab) -> Text {
+  "{standing_on(tab, "A1")}, of {tab.texts(css(".slip dd"))[0]} pieces"
+}
+
+test "Undo and Redo reach each version of an order since another tab last changed it" (seed: u32) {
+  set_time_limit(2m)
+  var rng = random.new(seed), orders = [Versions {}, Versions {}], open = 0
+  var bare_squares: List<Text> = ["C5", "D5", "E5"]
+  (tab, other_tab) = (open_tab("/"), open_tab("/"))
+  for _ in 0..30 {
+    before = version_in(tab)
+    move = Move.all[rng.below(Move.all.size)]
+    match move {
+      :build | :reset => {
+        if move == :reset and tab.is_disabled("Reset the room") { continue }
+        tab.press_in(if move == :reset { "Reset the room" } else { square("A1") }, "enter")
+        orders[open] = Versions { past: orders[open].past + [before] }
+      }
+      :undo => {
+        wanted = orders[open].past.pop() else continue
+        tab.click("Undo")
+        orders[open].future.push(before)
+        expect version_in(tab) == wanted
+      }
+      :redo => {
+        wanted = orders[open].future.pop() else continue
+        tab.click("Redo")
+        orders[open].past.push(before)
+        expect version_in(tab) == wanted
+      }
+      :go_to_other_order => {
+        open = 1 - open
+        tab.click("Order {open + 1}")
+      }
+      :build_in_other_tab => {
+        name = bare_squares.pop() else continue
+        changed = rng.below(2)
+        other_tab.click("Order {changed + 1}")
+        other_tab.press_in(square(name), "enter")
+        orders[changed] = Versions {}
+      }
+    }
+
+    expect tab.is_disabled("Undo") == orders[open].past.is_empty()
+    expect tab.is_disabled("Redo") == orders[open].future.is_empty()
+  }
 }
