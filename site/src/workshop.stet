@@ -13,6 +13,10 @@ import ./stroke { Stroke, Tool }
 // A stroke isn't part of the machine until its pointer is lifted.
 data Drag { pointer: Int, stroke: Stroke }
 
+// A level as the player left it. Its edits can be undone only from that very machine, or else they
+// would erase another tab's work.
+data Shelved { machine: Machine, edits: undo.History<Machine> }
+
 live saved = storage.slot(
   "logbook",
   Logbook {},
@@ -25,6 +29,7 @@ pub var machine = @saved.value.machine_for(levels.all[@level_index])
 pub var tool = Tool.lay(:belt)
 var drag: Drag? = none
 var edits = undo.History<Machine>.new()
+var shelf = Map<Text, Shelved>()
 
 pub live level = levels.all[@level_index]
 pub live parts = every_part.filter(part => part == :belt or @level.stock.has(part))
@@ -46,11 +51,13 @@ task warn_of_lost_work {
 
 pub fn open_level(index: Int) {
   if index == @level_index { return }
+  @shelf[@level.id] = Shelved { machine: @machine, edits: @edits }
   @level_index = index
   @tool = :lay(:belt)
   id = @level.id
   @saved.change(it => it.open_level = id)
   load_machine()
+  if @shelf.swap_remove(id) is some(left) and left.machine == @machine { @edits = left.edits }
 }
 
 fn follow_other_tab() {

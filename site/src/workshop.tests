@@ -113,8 +113,9 @@ fn version_in(tab: BrowserTab) -> Text {
   "{standing_on(tab, "A1")}, of {tab.texts(css(".slip dd"))[0]} pieces"
 }
 
-test "Undo and Redo reach each version of an order since another tab last changed it" (seed: u32) {
+test "Undo and Redo reach each version of an order since another tab last changed it" {
   set_time_limit(2m)
+  seed = u32(each(1, 2, 3, 4, 5, 6))
   var rng = random.new(seed), orders = [Versions {}, Versions {}], open = 0
   var bare_squares: List<Text> = ["C5", "D5", "E5"]
   (tab, other_tab) = (open_tab("/"), open_tab("/"))
