@@ -1,4 +1,4 @@
-import test_tabs { css, open_blank_tab, open_tab }
+import test_tabs { BrowserTab, css, open_blank_tab, open_tab }
 import ./player { drag_along, hold_along, lay, square, standing_on }
 
 with test_tabs
@@ -34,16 +34,31 @@ test "a drag that's let go outside the room ends there" {
   expect tab.count(css(".frame .chevron")) == 6
 }
 
-test "a touch that's canceled lays nothing, and a tap lays one piece" {
+fn open_touch_tab() -> BrowserTab {
   tab = open_blank_tab()
   tab.add_touch_screen()
   tab.visit("/")
+  tab
+}
+
+test "a touch that's canceled lays nothing, and a tap lays one piece" {
+  tab = open_touch_tab()
   tab.finger_down(square("F3"), 15.0, 15.0)
   tab.finger_move(square("H3"), 15.0, 15.0)
   expect tab.count(css(".frame .chevron")) == 7
   tab.cancel_touch()
   expect tab.count(css(".frame .chevron")) == 4 and tab.is_disabled("Undo")
   tab.tap(square("F3"))
+  expect standing_on(tab, "F3") == "belt facing east"
+}
+
+test "a second finger's tap doesn't take away the line that the first is drawing" {
+  tab = open_touch_tab()
+  tab.finger_down(square("F3"), 15.0, 15.0)
+  tab.finger_move(square("H3"), 15.0, 15.0)
+  tab.finger_down(square("I5"), 15.0, 15.0, finger: 2)
+  tab.finger_up(finger: 2)
+  tab.finger_up()
   expect standing_on(tab, "F3") == "belt facing east"
 }
 
