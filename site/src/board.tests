@@ -62,6 +62,35 @@ test "a second finger's tap doesn't take away the line that the first is drawing
   expect standing_on(tab, "F3") == "belt facing east"
 }
 
+// Each finger has three turns, in which it lands, moves and lifts.
+test "two fingers each lay their own line, however they take turns" {
+  turns = each(
+    "111222",
+    "112122",
+    "112212",
+    "112221",
+    "121122",
+    "121212",
+    "121221",
+    "122112",
+    "122121",
+    "122211",
+  )
+  tab = open_touch_tab()
+  for index, digit in turns.bytes {
+    (finger, from, to) = if digit == '1' { (1, "A3", "A4") } else { (2, "G5", "F5") }
+    match turns.bytes[..index].count(earlier => earlier == digit) {
+      0 => tab.finger_down(square(from), 15.0, 15.0, finger: finger)
+      1 => tab.finger_move(square(to), 15.0, 15.0, finger: finger)
+      else => tab.finger_up(finger: finger)
+    }
+  }
+
+  expect ["A3", "A4", "G5", "F5"].map(name => standing_on(tab, name))
+    == ["belt facing south", "belt facing south", "belt facing west", "belt facing west"]
+  expect tab.count(css(".frame .chevron")) == 8
+}
+
 test "the keyboard can lay, turn and erase" {
   tab = open_tab("/")
   lay(tab, "F3", "right up")
