@@ -21,7 +21,7 @@ pub view Board() {
       aria-label="The mail room"
       on.pointermove={follow(event)}
       on.pointerup={workshop.end_drag(event.id)}
-      on.pointercancel={workshop.cancel_drag()}
+      on.pointercancel={workshop.cancel_drag(event.id)}
       on.contextmenu={event.prevent_default()}
       on.keydown={press_key(event)}
     >

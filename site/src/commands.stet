@@ -34,7 +34,7 @@ pub fn run_shortcut(event: KeyEvent) {
     :step(ticks) => playback.seek(playback.tick + ticks)
     :undo => workshop.undo_edit()
     :redo => workshop.redo_edit()
-    :cancel_drag => workshop.cancel_drag()
+    :cancel_drag => workshop.cancel_all_drags()
     :pick(tool) => workshop.pick(tool)
   }
 }

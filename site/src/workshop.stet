@@ -10,9 +10,6 @@ import ./playback
 import ./room { every_part }
 import ./stroke { Stroke, Tool }
 
-// A stroke isn't part of the machine until its pointer is lifted.
-data Drag { pointer: Int, stroke: Stroke }
-
 // A level as the player left it. Its edits can be undone only from that very machine, or else they
 // would erase another tab's work.
 data Shelved { machine: Machine, edits: undo.History<Machine> }
@@ -27,9 +24,11 @@ live saved = storage.slot(
 pub var level_index: Int = levels.all.find_where(it => it.id == @saved.value.open_level) else 0
 pub var machine = @saved.value.machine_for(levels.all[@level_index])
 pub var tool = Tool.lay(:belt)
-var drag: Drag? = none
 var edits = undo.History<Machine>.new()
 var shelf = Map<Text, Shelved>()
+
+// Each pointer that's down has a stroke, which isn't part of the machine until it's lifted.
+var drags = Map<Int, Stroke>()
 
 pub live level = levels.all[@level_index]
 pub live parts = every_part.filter(part => part == :belt or @level.stock.has(part))
@@ -37,8 +36,8 @@ pub live fewest_pieces = @saved.value.fewest_pieces
 pub live can_undo = @edits.can_undo()
 pub live can_redo = @edits.can_redo()
 
-// The machine as it would be if the pointer were lifted now.
-pub live preview = if @drag is some(drag) { after(drag.stroke).0 } else { @machine }
+// The machine as it would be if every pointer were lifted now.
+pub live preview = after(@drags.values()).0
 
 task warn_of_lost_work {
   run while @saved.is_unreadable
@@ -67,26 +66,26 @@ fn follow_other_tab() {
 fn load_machine() {
   playback.stop()
   @machine = @saved.value.machine_for(@level)
-  @drag = none
+  @drags.clear()
   @edits.clear()
 }
 
 pub fn pick(chosen: Tool) { @tool = chosen }
 
-pub fn begin_drag(pointer: Int, stroke: Stroke) { @drag = Drag { pointer, stroke } }
-pub fn cancel_drag() { @drag = none }
+pub fn begin_drag(pointer: Int, stroke: Stroke) { @drags[pointer] = stroke }
+pub fn cancel_drag(pointer: Int) { _ = @drags.swap_remove(pointer) }
+pub fn cancel_all_drags() { @drags.clear() }
 
 pub fn drag_to(pointer: Int, square: Square) {
-  if edit @drag is some(drag) and drag.pointer == pointer { drag.stroke.extend_to(square) }
+  if edit @drags.get(pointer) is some(stroke) { stroke.extend_to(square) }
 }
 
 pub fn end_drag(pointer: Int) {
-  if @drag?.pointer != pointer { return }
-  if @drag.take() is some(drag) { apply(drag.stroke) }
+  if @drags.swap_remove(pointer) is some(stroke) { apply(stroke) }
 }
 
 pub fn apply(stroke: Stroke) {
-  (changed, refusal) = after(stroke)
+  (changed, refusal) = after([stroke])
   if refusal is some(reason) { toasts.show(excuse(reason), duration: 3s) }
   commit(changed)
 }
@@ -106,9 +105,10 @@ pub fn redo_edit() {
   if @edits.redo(edit @machine) { note_change() }
 }
 
-fn after(stroke: Stroke) -> (Machine, Refusal?) {
+fn after(strokes: [Stroke]) -> (Machine, Refusal?) {
   var changed = @machine
-  refusal = stroke.apply(edit changed)
+  var refusal: Refusal? = none
+  for stroke in strokes { refusal = stroke.apply(edit changed) }
   (changed, refusal)
 }
 
