@@ -78,3 +78,14 @@ test "starting twice tries each candidate once" {
   wait(1m)
   expect tab.texts(css(".outcome")) == ["Contradiction", "Fits, but fails the order"]
 }
+
+test "a try that's clicked before the verdict is in goes on playing" {
+  tab = open_tab("/")
+  tab.click("Order 12")
+  tab.click("Start the machine")
+  wait(500ms)
+  tab.click("A plain question out, nothing in: Contradiction")
+  wait(1s)
+  expect tab.texts(css(".caption"))[0]
+    == "Suppose a plain question comes out. Then nothing goes in."
+}
