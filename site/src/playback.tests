@@ -89,3 +89,18 @@ test "a try that's clicked before the verdict is in goes on playing" {
   expect tab.texts(css(".caption"))[0]
     == "Suppose a plain question comes out. Then nothing goes in."
 }
+
+test "whenever the player holds a history at a tick, it stays there" {
+  tab = open_tab("/")
+  tab.click("Order 8")
+  for tries_shown in 1..=6 {
+    tab.click("Start the machine")
+    wait(time_to_try * tries_shown + 10ms)
+    tab.click(css(".findings h3 + button"))
+    for _ in 0..tries_shown { tab.press(".") }
+    held = tab.texts(css(".tracks"))
+    wait(5s)
+    expect tab.texts(css(".tracks")) == held and tab.is_visible("Tick {tries_shown}")
+    expect player.verdict(tab)[0] == "Order not filled"
+  }
+}
