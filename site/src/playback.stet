@@ -50,7 +50,9 @@ pub action start() {
   }
 
   workshop.record_if_solved()
-  play(found.reel())
+
+  // The player may have chosen a try to watch already.
+  if @reel.is_empty() { play(found.reel()) }
 }
 
 // The workshop calls this whenever the machine changes, so a report is never out of date.
