@@ -47,3 +47,9 @@ test "the eraser takes up all that it passes over" {
   drag(edit machine, :eraser, [2, 5])
   expect machine.room() == room_with("P> -> .. .. C>")
 }
+
+test "a stamper that's dragged round a ring, back to where it began, isn't laid" {
+  var machine = empty()
+  drag(edit machine, :lay(:stamper(:red)), [1, 2, 11, 10, 1])
+  expect machine.pieces.get(1) is none
+}
