@@ -53,3 +53,23 @@ test "a stamper that's dragged round a ring, back to where it began, isn't laid"
   drag(edit machine, :lay(:stamper(:red)), [1, 2, 11, 10, 1])
   expect machine.pieces.get(1) is none
 }
+
+fn distance(from: Square, to: Square) -> Int {
+  (from % 9 - to % 9).abs() + (from / 9 - to / 9).abs()
+}
+
+test "however a stamper's drag wanders, it faces the pointer or isn't laid" (moves: [Direction]) {
+  start = 22
+  var stroke = Stroke(:lay(:stamper(:red)), start)
+  for move in moves {
+    stroke.extend_to(grid.neighbor(stroke.end(), move) else start)
+    var machine = empty()
+    expect stroke.apply(edit machine) is none
+    if machine.pieces.get(start) is some(piece) {
+      ahead = try grid.neighbor(start, piece.facing)
+      expect distance(ahead, stroke.end()) < distance(start, stroke.end())
+    } else {
+      expect stroke.end() == start
+    }
+  }
+}
