@@ -53,6 +53,7 @@ pub fn Stroke.apply(self, edit machine: Machine) -> Refusal? {
   if @steps.is_empty() { return none }
   match @tool {
     :lay(:belt) => lay_belts(edit machine, @steps)
+    :lay(_) if @end() == @start => {}
     :lay(part) => return machine.place(@start, Piece { part, facing: toward(@start, @end()) })
     :eraser => {
       _ = machine.remove(@start)
