@@ -3,7 +3,7 @@ import json { Json }
 import ./grid { Square }
 import ./level { Level }
 import ./machine { Machine }
-import ./room { Piece }
+import ./room { Part, Piece }
 
 // The maps are keyed by a level's id.
 pub data Logbook is Json {
@@ -45,10 +45,52 @@ fn readable_pieces(pairs: json.Items) -> Map<Square, Piece> {
 pub fn Logbook.machine_for(self, level: Level) -> Machine {
   claim level.owns(result)
 
+  // A machine that keeps to the rules comes back whole, with nothing added.
+  claim if @machines.get(level.id) is some(saved) and is_allowed(level, saved) {
+    every square: Square { result.pieces.get(square) == saved.get(square) }
+  }
+
   pieces = @machines.get(level.id) else return level.first_machine()
   var machine = level.empty_machine()
-  for square, piece in pieces { _ = machine.place(square, piece) }
+  for square, piece in pieces {
+    // The pieces so far have been laid, and there's stock enough for the rest.
+    invariant if is_allowed(level, pieces) {
+      every other: Square {
+        machine.pieces.get(other) == if _rest.has(other) { none } else { pieces.get(other) }
+      }
+    }
+
+    invariant every part: Part {
+      uses_of(part, machine.pieces) + _rest.entry_list().count(entry => entry.value.part == part)
+        <= uses_of(part, pieces)
+    }
+
+    _ = machine.place(square, piece)
+  }
+
   machine
+}
+
+spec fn uses_of(part: Part, pieces: Map<Square, Piece>) -> Int {
+  pieces.values().count(piece => piece.part == part)
+}
+
+spec fn is_allowed(level: Level, pieces: Map<Square, Piece>) -> Bool {
+  (every square, _ in pieces { level.fixtures.tiles[square] == :floor }) and every part: Part {
+    part == :belt or uses_of(part, pieces) <= level.stock.count(other => other == part)
+  }
+}
+
+pub fn Logbook.keep(edit self, level: Level, machine: Machine) {
+  require level.owns(machine)
+  claim every square: Square {
+    if @machine_for(level) returns again { again.pieces.get(square) == machine.pieces.get(square) }
+  }
+
+  claim every id: Text { id == level.id or @machines.get(id) == old @machines.get(id) }
+  claim identical(self, Logbook { ..old self, machines: @machines })
+
+  @machines[level.id] = machine.pieces
 }
 
 // Marks the level as solved, if this machine solves it.

@@ -121,8 +121,8 @@ fn commit(changed: Machine) {
 
 fn note_change() {
   playback.stop()
-  (id, pieces) = (@level.id, @machine.pieces)
-  @saved.change(it => it.machines[id] = pieces)
+  (solving, built) = (@level, @machine)
+  @saved.change(it => it.keep(solving, built))
 }
 
 table excuse(refusal: Refusal) -> Str {
