@@ -95,6 +95,7 @@ pub fn Logbook.keep(edit self, level: Level, machine: Machine) {
 
 // Marks the level as solved, if this machine solves it.
 pub fn Logbook.credit(edit self, level: Level, machine: Machine) {
+  require level.owns(machine)
   claim if level.verdict_on(machine) == :solved {
     @fewest_pieces.get(level.id) is some(count) and count <= machine.pieces.size
   } else {
