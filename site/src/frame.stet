@@ -4,7 +4,7 @@ import ./letter { Letter }
 import ./room { Room, Tile }
 import ./rulebook {
   are_rivals, awaits_copying, follows, is_arrival, is_blocked, is_copy, is_due, is_frame_of,
-  is_opening, is_part, is_shut, is_step, square_ahead, still_in_play, way_out,
+  is_opening, is_part, is_shut, is_step, none_change_places, square_ahead, still_in_play, way_out,
 }
 
 // The chute lets a letter out at tick 0, and its hatch opens this many ticks later.
@@ -111,6 +111,7 @@ pub fn Frame.advance(edit self, room: Room, post: [Post]) {
       }
     }
 
+    invariant none_change_places(room, before, self)
     invariant every k in in_play.size..@items.size {
       moved.has(@items[k].id)
         and any item in in_play { awaits_copying(room, item) and is_copy(item, @items[k]) }

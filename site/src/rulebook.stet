@@ -22,6 +22,7 @@ pub spec fn follows(room: Room, post: [Post], before: Frame, after: Frame) -> Bo
   after.tick == before.tick + 1
     and letters_move(room, before, after)
     and oldest_goes_first(room, before, after)
+    and none_change_places(room, before, after)
     and newcomers_are_explained(room, before, after)
     and copiers_copy(room, before, after)
     and trip_flaps_flip(room, before, after)
@@ -48,6 +49,16 @@ pub spec fn oldest_goes_first(room: Room, before: Frame, after: Frame) -> Bool {
   in_play.size <= after.items.size and every i, item in in_play {
     if any older in 0..i { are_rivals(room, before, in_play[older], item) } {
       after.items[i] == item
+    }
+  }
+}
+
+// Two letters never pass through each other.
+pub spec fn none_change_places(room: Room, before: Frame, after: Frame) -> Bool {
+  in_play = still_in_play(room, before)
+  in_play.size <= after.items.size and every i, item in in_play {
+    every older in 0..i {
+      after.items[older].square != item.square or after.items[i].square != in_play[older].square
     }
   }
 }
