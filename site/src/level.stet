@@ -1,4 +1,6 @@
 // What a level consists of. The levels themselves are in levels.stet.
+import ./frame { Post }
+import ./history { closing_tick }
 import ./inquiry { Mailbag, Verdict, judge, lists_all_stamps }
 import ./letter { Stamp, could_emerge }
 import ./machine { Machine }
@@ -20,7 +22,22 @@ pub data Level {
   fixtures: Room,
   // A plan that also has the pieces that are laid to begin with, which the player may move.
   head_start: Text? = none,
-} where mailbags.size > 0 and leaves_no_stamp_out(stamps, mailbags, stock, fixtures)
+}
+  where mailbags.size > 0
+    and leaves_no_stamp_out(stamps, mailbags, stock, fixtures)
+    and mailbags.all(mailbag => is_timetable(mailbag.post))
+
+// The slot takes one letter a tick, in the order listed, so no other post could come when the order
+// slip says that it will.
+fn is_timetable(post: [Post]) -> Bool {
+  var earliest = 0
+  for next in post {
+    if not (earliest <= next.tick <= closing_tick) { return false }
+    earliest = next.tick + 1
+  }
+
+  true
+}
 
 // If one were left out, a letter that a machine really can send back would never be tried.
 fn leaves_no_stamp_out(

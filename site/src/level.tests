@@ -21,3 +21,9 @@ test "a level can't leave out a stamp that its post, its stock or its fixtures b
 test "a flap adds no stamp, so its level needn't list one" {
   expect is_allowed([], plain, :flap(:red), "P> r> C>")
 }
+
+test "a level's post has to be in order, one letter a tick, and within the day" {
+  expect is_timetable([]) and is_timetable([at(0, red), at(1, plain), at(16, red)])
+  (first, second) = each((5, 2), (3, 3), (-1, 4), (4, 17))
+  expect not is_timetable([at(first, red), at(second, plain)])
+}
