@@ -3,6 +3,7 @@ import test_tabs { css, open_tab }
 import ./letter { could_emerge }
 import ./logbook { Logbook }
 import ./player
+import ./report { Report }
 
 // A solution to each level, with as few pieces as is known to be possible.
 const solutions: List<Text> = [
@@ -148,6 +149,36 @@ test "the hint for the reply that nobody wrote leads to a solution" {
     ## .. .. .. .. .. .. TA ##
     """)
   expect nobody_wrote.verdict_on(machine) == :solved
+}
+
+fn histories_after_hours(layout: Str) -> Int {
+  Report(after_hours, after_hours.machine_from(layout)).findings.count(finding => finding.fits())
+}
+
+test "each machine that the last hint suggests can be built" {
+  sorter = after_hours.machine_from("""
+    .. .. .. .. .. .. .. -> TA
+    .. .. .. .. .. .. .. -^ ..
+    P> -v .. .. C> .. .. -^ ..
+    .. -> -> -> -> -> -> r^ -v
+    .. .. .. .. .. .. .. .. TB
+    """)
+  all_fit = """
+    .. .. .. .. .. .. .. .. TA
+    .. .. .. .. .. .. .. .. ..
+    P> .. .. .. C> -< .. .. ..
+    .. .. .. .. .. .. .. .. ..
+    .. .. .. .. .. .. .. .. TB
+    """
+  none_fits = """
+    .. .. .. .. .. .. .. .. TA
+    .. .. -> -> -> -v .. .. ..
+    P> bv -^ .. C> t> .. .. ..
+    .. .. .. .. -^ -< .. .. ..
+    .. .. .. .. .. .. .. .. TB
+    """
+  expect after_hours.verdict_on(sorter) == :solved
+  expect histories_after_hours(all_fit) == 9 and histories_after_hours(none_fits) == 0
 }
 
 // Otherwise a letter that the machine really can send back would never be tried.
