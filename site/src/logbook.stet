@@ -83,6 +83,8 @@ spec fn is_allowed(level: Level, pieces: Map<Square, Piece>) -> Bool {
 
 pub fn Logbook.keep(edit self, level: Level, machine: Machine) {
   require level.owns(machine)
+
+  // The player gets back just what they built, and loses no other machine or score.
   claim every square: Square {
     if @machine_for(level) returns again { again.pieces.get(square) == machine.pieces.get(square) }
   }

@@ -72,7 +72,7 @@ pub spec fn newcomers_are_explained(room: Room, before: Frame, after: Frame) -> 
   }
 }
 
-// A copier copies each letter that leaves it, apart from its own copies.
+// A copier copies each letter that leaves it, apart from a copy that it has just made.
 pub spec fn copiers_copy(room: Room, before: Frame, after: Frame) -> Bool {
   in_play = still_in_play(room, before)
   in_play.size <= after.items.size and every i, item in in_play {
