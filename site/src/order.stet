@@ -12,6 +12,7 @@ pub type Complaint =
   | missing(tray: Tray, wanted: Letter)
   | wrong(delivery: Delivery, wanted: Letter)
   | late(delivery: Delivery, by_tick: Int)
+  | surplus(delivery: Delivery)
   | unwanted(delivery: Delivery)
 
 pub fn Order.wish_for(self, tray: Tray) -> Wish? {
@@ -45,7 +46,7 @@ fn complaint_at(tray: Tray, wanted: Wish?, deliveries: [Delivery]) -> Complaint?
   first = received.first() else return :missing(tray, wish.letter)
   if first.letter != wish.letter { return :wrong(first, wish.letter) }
   if first.tick > wish.by_tick { return :late(first, wish.by_tick) }
-  :unwanted(try received.get(1))
+  :surplus(try received.get(1))
 }
 
 pub fn Complaint.sentence(self) -> Text {
@@ -54,7 +55,8 @@ pub fn Complaint.sentence(self) -> Text {
     :wrong(delivery, wanted) => "{receipt(delivery)} instead of {describe(wanted)}."
     :late(delivery, by_tick) =>
       "{receipt(delivery)} at tick {delivery.tick}, but needs it by tick {by_tick}."
-    :unwanted(delivery) => "{receipt(delivery)} at tick {delivery.tick}, which is one too many."
+    :surplus(delivery) => "{receipt(delivery)} at tick {delivery.tick}, which is one too many."
+    :unwanted(delivery) => "{receipt(delivery)} at tick {delivery.tick}, but should stay empty."
   }
 }
 

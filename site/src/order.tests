@@ -20,5 +20,5 @@ test "each way of failing has its own complaint" {
   expect said_of([on_time, Delivery { ..on_time, tick: 9 }])
     == "Tray A gets a red question at tick 9, which is one too many."
   expect said_of([on_time, Delivery { ..on_time, tray: :b }])
-    == "Tray B gets a red question at tick 4, which is one too many."
+    == "Tray B gets a red question at tick 4, but should stay empty."
 }

@@ -74,5 +74,5 @@ test "an order that fails with only the second mailbag says so, and plays that o
   expect report.reel().map(scene => scene.finding.mailbag) == [1, 0]
   expect report.explanation()
     == "2 histories fit, but the order fails when nothing comes out with mailbag 2. "
-      + "Tray A gets a plain question at tick 5, which is one too many."
+      + "Tray A gets a plain question at tick 5, but should stay empty."
 }

@@ -10,6 +10,9 @@ import ./tile_art { Bolts, Chute, Conveyor, Crate, PieceArt, Slot, TrayArt }
 
 const square_size = 100
 
+// A letter lies this far below the middle of a tray, which leaves the label clear.
+const tray_drop = 21
+
 pub view RoomArt(machine: Machine, history: History?, tick: Int) {
   live room = machine.room()
   live raised_flaps: List<Square> = if history is some(shown) {
@@ -51,7 +54,9 @@ view Letters(history: History, tick: Int) {
 
   for index, delivery in @deliveries if delivery.tick < tick key index {
     square = history.room.tiles.find(:tray(delivery.tray)) else continue
-    <g class="delivered" transform={centered_on(square)}><Envelope contents={delivery.letter}/></g>
+    <g class="delivered" transform="{centered_on(square)} translate(0 {tray_drop})">
+      <Envelope contents={delivery.letter}/>
+    </g>
   }
 
   // At tick 0 a new history may just have begun, whose letters shouldn't glide in from the last
@@ -64,7 +69,9 @@ view Letters(history: History, tick: Int) {
 }
 
 view MovingLetter(item: Item, tile: Tile, tick: Int) {
-  <g class="letter" style.translate="{center_x(item.square)}px {center_y(item.square)}px">
+  live y = center_y(item.square) + if tile is :tray(_) { tray_drop } else { 0 }
+
+  <g class="letter" style.translate="{center_x(item.square)}px {@y}px">
     <g
       class.traveler={item.is_from_chute}
       class.emerging={tile is :chute(_) and tick == 0}

@@ -44,3 +44,16 @@ test "a history is played with its own mailbag's post" {
   tab.type("Tick", "3")
   expect drawn(tab, "[data-tick='3']") == [1, 0, 0, 1] and drawn(tab, ".letter") == [1, 0, 0, 1]
 }
+
+test "a letter leaves its tray's label clear, as it lands and afterward" {
+  tab = open_tab("/")
+  player.lay(tab, "F3", "right right down")
+  player.start(tab)
+  for (tick, place) in [("4", ".letter"), ("12", ".delivered")] {
+    tab.type("Tick", tick)
+    label = tab.bounding_box(css(".frame .tray-name"))
+    paper = tab.bounding_box(css("{place} .paper"))
+    tray = tab.bounding_box(css(".frame .tray"))
+    expect label.y + label.height <= paper.y and paper.y + paper.height <= tray.y + tray.height
+  }
+}

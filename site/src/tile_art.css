@@ -33,7 +33,7 @@ text { font-family: var(--font-heading); font-weight: 700; text-anchor: middle; 
 
 .tray { fill: #a9733d; stroke: #3d2812; stroke-width: 3; }
 .felt { fill: #2d5a3f; stroke: #5c3d1c; stroke-width: 2; }
-.tray-name { fill: #f3e7c6; font-size: 44px; }
+.tray-name { fill: #f3e7c6; font-size: 36px; }
 
 .rim { fill: var(--brass); stroke: #54401a; stroke-width: 3; stroke-linejoin: round; }
 circle.rim { filter: drop-shadow(0 0 14px var(--time)); }

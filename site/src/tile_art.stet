@@ -79,9 +79,9 @@ pub view Slot(facing: Direction) {
 }
 
 pub view TrayArt(tray: Tray) {
-  <rect class="tray" x="-45" y="-43" width="90" height="86" rx="9"/>
-  <rect class="felt" x="-37" y="-35" width="74" height="70" rx="4"/>
-  <text class="tray-name" y="15">{tray.label}</text>
+  <rect class="tray" x="-45" y="-47" width="90" height="94" rx="9"/>
+  <rect class="felt" x="-37" y="-41" width="74" height="82" rx="4"/>
+  <text class="tray-name" y="-12">{tray.label}</text>
 }
 
 // The lamps round the rim count up to the tick when the hatch opens.
