@@ -1,4 +1,4 @@
-svg { display: block; width: 100%; min-width: 29rem; }
+svg { display: block; width: 100%; }
 text { fill: var(--faint); font-size: 17px; text-anchor: middle; }
 
 .bed { fill: #0c1719; stroke: #8a6b35; stroke-width: 2.5; }
@@ -22,6 +22,14 @@ text { fill: var(--faint); font-size: 17px; text-anchor: middle; }
   stroke-width: 4;
   stroke-dasharray: 14 8;
   animation: flow 1.2s linear 10;
+}
+
+/* The whole picture shrinks to fit a phone, so its words grow to stay readable. */
+@media (width < 34rem) {
+  .count { font-size: 27px; translate: 0 3px; }
+  .stop { r: 22px; }
+  .marker text { font-size: 20px; }
+  .note { font-size: 30px; }
 }
 
 @keyframes flow { to { stroke-dashoffset: -22; } }

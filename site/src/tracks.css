@@ -18,7 +18,7 @@
 .narration { margin: 0; color: var(--faint); font-size: 0.82rem; line-height: 1.25; }
 .narration b { color: var(--brass); }
 
-.picture { margin-block: 0.2rem; overflow-x: auto; }
+.picture { margin-block: 0.2rem; }
 
 .caption {
   display: block;

@@ -93,3 +93,16 @@ test "choosing a contradiction again between its tracks starts it over" {
   expect narration(tab) == "Tick 4 A plain question arrives in the post."
   expect tab.count(css(".frame .raised")) == 0
 }
+
+test "all sixteen ticks show on a phone, with no history, one track or two" {
+  tab = open_tab("/")
+  tab.resize(320, 700)
+  if each(none, some("Order 1"), some("Order 5")) is some(order) {
+    tab.click(order)
+    player.start(tab)
+  }
+
+  last = tab.bounding_boxes(css(".count", text: "16"))
+  expect not last.is_empty() and last.all(box => box.x + box.width <= 320.0 and box.height >= 9.0)
+  expect not tab.overflows_horizontally(css(".picture"))
+}
