@@ -63,13 +63,13 @@ pub view Findings() {
   }
 
   <section class="findings" aria-label="Histories">
-    for mailbag in 0..workshop.level.mailbags.size {
+    for mailbag in 0..workshop.level.puzzle.mailbags.size {
       <h3>
         <span>"Out"</span>
         <span>"In"</span>
-        if workshop.level.mailbags.size > 1 { "Mailbag {mailbag + 1}" } else { "History" }
+        if workshop.level.puzzle.mailbags.size > 1 { "Mailbag {mailbag + 1}" } else { "History" }
       </h3>
-      for guess in candidates(workshop.level.stamps) key describe(guess) {
+      for guess in candidates(workshop.level.puzzle.stamps) key describe(guess) {
         match @revealed.first_where(it => it.mailbag == mailbag and it.trial.guess == guess) {
           some(finding) => <TriedRow finding={finding}/>
           none => <UntriedRow guess={guess}/>

@@ -6,6 +6,7 @@ import ./letter { Letter }
 import ./level { Level }
 import ./order { Order, Wish }
 import ./plan { room_of }
+import ./puzzle { Puzzle }
 import ./room { every_part }
 
 pub const all: List<Level> = [
@@ -45,15 +46,17 @@ const yesterdays_post = Level {
     + "delivered by tick 4, and does not care to hear why that is difficult.",
   hint: "That violet whirlpool is the chute. Her question will go in at tick 10, so it comes "
     + "out at tick 0. Drag from the chute to tray A, and start the machine.",
-  mailbags: [bag([at(5, plain)], a: wish(plain, 4))],
   par: 7,
-  fixtures: room_of("""
-    .. .. .. .. .. .. .. ## ##
-    P> .. .. .. .. .. .. .. ##
-    .. .. .. .. C> .. .. .. ..
-    .. .. .. .. .. .. .. TA ..
-    ## ## .. .. .. .. .. .. ..
-    """),
+  puzzle: Puzzle {
+    mailbags: [bag([at(5, plain)], a: wish(plain, 4))],
+    fixtures: room_of("""
+      .. .. .. .. .. .. .. ## ##
+      P> .. .. .. .. .. .. .. ##
+      .. .. .. .. C> .. .. .. ..
+      .. .. .. .. .. .. .. TA ..
+      ## ## .. .. .. .. .. .. ..
+      """),
+  },
   head_start: """
     .. .. .. .. .. .. .. ## ##
     P> -> -> -> -v .. .. .. ##
@@ -70,17 +73,19 @@ const return_of_post = Level {
     + "has arrived.",
   hint: "There’s no room to stamp anything between the chute and the tray. So deliver the "
     + "reply first, and stamp it afterward, on its way into the chute.",
-  stamps: [:reply],
-  stock: [:stamper(:reply)],
-  mailbags: [bag([at(3, plain)], a: wish(reply, 1))],
   par: 6,
-  fixtures: room_of("""
-    .. .. .. ## .. .. .. .. ##
-    .. P> .. ## .. .. .. .. ..
-    .. .. .. ## .. C> TA .. ..
-    .. .. .. .. .. .. .. .. ..
-    ## .. .. .. .. .. .. ## ##
-    """),
+  puzzle: Puzzle {
+    stamps: [:reply],
+    stock: [:stamper(:reply)],
+    mailbags: [bag([at(3, plain)], a: wish(reply, 1))],
+    fixtures: room_of("""
+      .. .. .. ## .. .. .. .. ##
+      .. P> .. ## .. .. .. .. ..
+      .. .. .. ## .. C> TA .. ..
+      .. .. .. .. .. .. .. .. ..
+      ## .. .. .. .. .. .. ## ##
+      """),
+  },
 }
 
 const sorted_in_advance = Level {
@@ -90,17 +95,19 @@ const sorted_in_advance = Level {
     + "reply, and a plain one is only filed. One machine has to cope with both.",
   hint: "Put the red flap just after the chute. Red letters follow its arrow to the reply "
     + "stamper, and plain ones go straight on.",
-  stamps: [:reply, :red],
-  stock: [:stamper(:reply), :flap(:red)],
-  mailbags: [bag([at(6, red)], a: wish(red_reply, 5)), bag([at(6, plain)], b: wish(plain, 5))],
   par: 9,
-  fixtures: room_of("""
-    ## ## .. .. .. .. TA .. ..
-    .. .. .. .. .. .. .. .. ..
-    P> .. .. C> .. .. ## .. ##
-    .. .. .. .. .. .. .. .. ..
-    ## .. .. .. .. .. TB .. ..
-    """),
+  puzzle: Puzzle {
+    stamps: [:reply, :red],
+    stock: [:stamper(:reply), :flap(:red)],
+    mailbags: [bag([at(6, red)], a: wish(red_reply, 5)), bag([at(6, plain)], b: wish(plain, 5))],
+    fixtures: room_of("""
+      ## ## .. .. .. .. TA .. ..
+      .. .. .. .. .. .. .. .. ..
+      P> .. .. C> .. .. ## .. ##
+      .. .. .. .. .. .. .. .. ..
+      ## .. .. .. .. .. TB .. ..
+      """),
+  },
 }
 
 const jumping_the_queue = Level {
@@ -110,20 +117,22 @@ const jumping_the_queue = Level {
     + "second letter to tray A before either arrives, and send the other to tray B.",
   hint: "Stamps won’t tell you which is which, but a trip flap can count. It lets the first "
     + "letter go straight on, and turns the second toward the chute.",
-  stamps: [:red, :blue],
-  stock: [:trip_flap],
-  mailbags: [
-    bag([at(3, red), at(5, blue)], a: wish(blue, 2), b: wish(red, closing_tick)),
-    bag([at(3, blue), at(5, red)], a: wish(red, 2), b: wish(blue, closing_tick)),
-  ],
   par: 10,
-  fixtures: room_of("""
-    ## .. .. .. .. .. .. .. ##
-    .. .. .. .. .. C> .. TA ..
-    .. P> .. .. ## .. .. .. ..
-    .. .. .. .. .. .. .. TB ..
-    ## ## .. .. .. .. .. .. ..
-    """),
+  puzzle: Puzzle {
+    stamps: [:red, :blue],
+    stock: [:trip_flap],
+    mailbags: [
+      bag([at(3, red), at(5, blue)], a: wish(blue, 2), b: wish(red, closing_tick)),
+      bag([at(3, blue), at(5, red)], a: wish(red, 2), b: wish(blue, closing_tick)),
+    ],
+    fixtures: room_of("""
+      ## .. .. .. .. .. .. .. ##
+      .. .. .. .. .. C> .. TA ..
+      .. P> .. .. ## .. .. .. ..
+      .. .. .. .. .. .. .. TB ..
+      ## ## .. .. .. .. .. .. ..
+      """),
+  },
 }
 
 const grandfather_letter = Level {
@@ -134,16 +143,18 @@ const grandfather_letter = Level {
     + "then mend it.",
   hint: "The bolted flap sends both selves south. A second trip flap below it can tell them "
     + "apart, and turn the younger one back toward the chute.",
-  stock: [:trip_flap],
-  mailbags: [bag([at(4, plain)], a: wish(plain, 3))],
   par: 3,
-  fixtures: room_of("""
-    ## ## .. .. .. .. .. .. ##
-    ## .. .. ## Cv .. .. .. ..
-    .. .. .. P> tv .. .. .. ..
-    .. .. .. ## .. .. .. .. ..
-    ## .. .. .. TA .. .. ## ##
-    """),
+  puzzle: Puzzle {
+    stock: [:trip_flap],
+    mailbags: [bag([at(4, plain)], a: wish(plain, 3))],
+    fixtures: room_of("""
+      ## ## .. .. .. .. .. .. ##
+      ## .. .. ## Cv .. .. .. ..
+      .. .. .. P> tv .. .. .. ..
+      .. .. .. ## .. .. .. .. ..
+      ## .. .. .. TA .. .. ## ##
+      """),
+  },
   head_start: """
     ## ## .. .. .. .. .. .. ##
     ## .. .. ## Cv -< .. .. ..
@@ -160,20 +171,22 @@ const the_forecast = Level {
     + "bill is going to come, and in tray B if it isn’t. He does not wish to see the bill.",
   hint: "Send the bill back in time, over a trip flap that the plain letter will cross later. "
     + "Then let the bill fall on the floor.",
-  stamps: [:red],
-  stock: [:flap(:red), :flap(:red), :trip_flap],
-  mailbags: [
-    bag([at(0, plain), at(6, red)], a: wish(plain, 5)),
-    bag([at(0, plain)], b: wish(plain, 5)),
-  ],
   par: 6,
-  fixtures: room_of("""
-    ## .. .. .. .. .. .. .. ##
-    .. .. .. .. Cv .. .. .. ..
-    .. P> .. .. .. .. TB .. ..
-    .. .. .. .. .. .. .. .. ..
-    ## ## .. .. TA .. .. .. ##
-    """),
+  puzzle: Puzzle {
+    stamps: [:red],
+    stock: [:flap(:red), :flap(:red), :trip_flap],
+    mailbags: [
+      bag([at(0, plain), at(6, red)], a: wish(plain, 5)),
+      bag([at(0, plain)], b: wish(plain, 5)),
+    ],
+    fixtures: room_of("""
+      ## .. .. .. .. .. .. .. ##
+      .. .. .. .. Cv .. .. .. ..
+      .. P> .. .. .. .. TB .. ..
+      .. .. .. .. .. .. .. .. ..
+      ## ## .. .. TA .. .. .. ##
+      """),
+  },
 }
 
 const carbon_copy = Level {
@@ -183,17 +196,19 @@ const carbon_copy = Level {
     + "official blue, before anyone has asked. It has issued you one blue stamper.",
   hint: "Stamp it blue before you copy it, even if “before” means on the way into the chute. "
     + "Only one of the two should then pass the reply stamper.",
-  stamps: [:reply, :blue],
-  stock: [:stamper(:reply), :stamper(:blue), :copier],
-  mailbags: [bag([at(6, plain)], a: wish(blue_reply, 5), b: wish(blue, 5))],
   par: 6,
-  fixtures: room_of("""
-    .. .. .. .. .. .. .. ## ##
-    ## .. TB .. .. .. .. .. ..
-    .. .. .. .. C< .. .. .. P<
-    .. TA .. .. .. .. .. .. ..
-    .. .. .. .. .. ## .. .. ##
-    """),
+  puzzle: Puzzle {
+    stamps: [:reply, :blue],
+    stock: [:stamper(:reply), :stamper(:blue), :copier],
+    mailbags: [bag([at(6, plain)], a: wish(blue_reply, 5), b: wish(blue, 5))],
+    fixtures: room_of("""
+      .. .. .. .. .. .. .. ## ##
+      ## .. TB .. .. .. .. .. ..
+      .. .. .. .. C< .. .. .. P<
+      .. TA .. .. .. .. .. .. ..
+      .. .. .. .. .. ## .. .. ##
+      """),
+  },
 }
 
 const uninvited_guests = Level {
@@ -203,17 +218,19 @@ const uninvited_guests = Level {
     + "You can’t choose which history you get. Make sure that every one of them delivers.",
   hint: "Stamp whatever comes out with both colors. That leaves the history in which nothing "
     + "comes out. Queue the real question at the hatch, and that one can’t happen.",
-  stamps: [:red, :blue],
-  stock: [:stamper(:red), :stamper(:blue)],
-  mailbags: [bag([at(6, plain)], a: wish(red_and_blue, 5))],
   par: 5,
-  fixtures: room_of("""
-    ## .. .. .. .. .. .. .. ##
-    .. .. .. -v -< .. .. .. ..
-    P> .. .. C> c^ .. .. .. TA
-    .. .. .. .. .. .. .. .. ..
-    ## ## .. .. .. .. .. .. ##
-    """),
+  puzzle: Puzzle {
+    stamps: [:red, :blue],
+    stock: [:stamper(:red), :stamper(:blue)],
+    mailbags: [bag([at(6, plain)], a: wish(red_and_blue, 5))],
+    fixtures: room_of("""
+      ## .. .. .. .. .. .. .. ##
+      .. .. .. -v -< .. .. .. ..
+      P> .. .. C> c^ .. .. .. TA
+      .. .. .. .. .. .. .. .. ..
+      ## ## .. .. .. .. .. .. ##
+      """),
+  },
   head_start: """
     ## .. .. .. .. .. .. .. ##
     .. .. .. -v -< .. .. .. ..
@@ -231,17 +248,19 @@ const nobody_wrote = Level {
   hint: "Copy a reply to the tray and back into the chute, and drop anything else. Send the "
     + "real question to the chute too, but let whatever emerged trip a flap that turns it "
     + "away.",
-  stamps: [:reply],
-  stock: [:flap(:reply), :trip_flap, :copier],
-  mailbags: [bag([at(2, plain)], a: wish(reply, closing_tick))],
   par: 9,
-  fixtures: room_of("""
-    ## .. .. .. .. .. .. .. ##
-    .. .. .. .. Cv .. .. .. ..
-    .. P> .. .. .. .. .. .. ..
-    .. .. .. .. .. .. .. .. ..
-    ## .. .. .. .. .. .. TA ##
-    """),
+  puzzle: Puzzle {
+    stamps: [:reply],
+    stock: [:flap(:reply), :trip_flap, :copier],
+    mailbags: [bag([at(2, plain)], a: wish(reply, closing_tick))],
+    fixtures: room_of("""
+      ## .. .. .. .. .. .. .. ##
+      .. .. .. .. Cv .. .. .. ..
+      .. P> .. .. .. .. .. .. ..
+      .. .. .. .. .. .. .. .. ..
+      ## .. .. .. .. .. .. TA ##
+      """),
+  },
 }
 
 const out_of_the_blue = Level {
@@ -252,17 +271,19 @@ const out_of_the_blue = Level {
   hint: "Make a loop that only a blue letter survives unchanged. Drop whatever comes out red, "
     + "and stamp a plain one red so that it contradicts itself. Queue the real question "
     + "behind.",
-  stamps: [:red, :blue],
-  stock: [:stamper(:red), :flap(:red), :flap(:blue), :copier],
-  mailbags: [bag([at(6, plain)], a: wish(blue, closing_tick))],
   par: 10,
-  fixtures: room_of("""
-    ## .. .. .. .. .. .. .. ##
-    .. .. .. .. .. .. .. .. ..
-    P> .. .. C> .. .. .. .. TA
-    .. .. .. .. .. .. .. .. ..
-    ## ## .. .. .. .. .. .. ..
-    """),
+  puzzle: Puzzle {
+    stamps: [:red, :blue],
+    stock: [:stamper(:red), :flap(:red), :flap(:blue), :copier],
+    mailbags: [bag([at(6, plain)], a: wish(blue, closing_tick))],
+    fixtures: room_of("""
+      ## .. .. .. .. .. .. .. ##
+      .. .. .. .. .. .. .. .. ..
+      P> .. .. C> .. .. .. .. TA
+      .. .. .. .. .. .. .. .. ..
+      ## ## .. .. .. .. .. .. ..
+      """),
+  },
 }
 
 const only_if_asked = Level {
@@ -272,17 +293,19 @@ const only_if_asked = Level {
     + "question arrives. But if no question is coming, deliver nothing at all.",
   hint: "Let the reply and the question share a trip flap. The reply should turn the question "
     + "away, and get back to the hatch only if the question has been over the flap as well.",
-  stamps: [:reply],
-  stock: [:flap(:reply), :flap(:reply), :trip_flap, :trip_flap, :copier],
-  mailbags: [bag([at(4, plain)], a: wish(reply, 3)), bag([])],
   par: 8,
-  fixtures: room_of("""
-    ## .. .. .. .. .. .. .. ##
-    .. .. .. .. .. Cv .. .. ..
-    .. .. P> .. .. .. .. .. ..
-    .. .. .. .. .. .. TA .. ..
-    ## ## .. .. .. .. .. .. ##
-    """),
+  puzzle: Puzzle {
+    stamps: [:reply],
+    stock: [:flap(:reply), :flap(:reply), :trip_flap, :trip_flap, :copier],
+    mailbags: [bag([at(4, plain)], a: wish(reply, 3)), bag([])],
+    fixtures: room_of("""
+      ## .. .. .. .. .. .. .. ##
+      .. .. .. .. .. Cv .. .. ..
+      .. .. P> .. .. .. .. .. ..
+      .. .. .. .. .. .. TA .. ..
+      ## ## .. .. .. .. .. .. ##
+      """),
+  },
 }
 
 const after_hours = Level {
@@ -292,17 +315,19 @@ const after_hours = Level {
     + "them sensibly if you must, or find out what the chute will put up with.",
   hint: "A red flap will sort these two. For something harder, build a machine in which all "
     + "nine histories fit, or one in which none does.",
-  stamps: [:reply, :red, :blue],
-  stock: every_part.flat_map(part => List.filled(4, part)),
-  mailbags: [
-    bag([at(0, red), at(4, blue)], a: wish(red, closing_tick), b: wish(blue, closing_tick)),
-  ],
   par: 12,
-  fixtures: room_of("""
-    .. .. .. .. .. .. .. .. TA
-    .. .. .. .. .. .. .. .. ..
-    P> .. .. .. C> .. .. .. ..
-    .. .. .. .. .. .. .. .. ..
-    .. .. .. .. .. .. .. .. TB
-    """),
+  puzzle: Puzzle {
+    stamps: [:reply, :red, :blue],
+    stock: every_part.flat_map(part => List.filled(4, part)),
+    mailbags: [
+      bag([at(0, red), at(4, blue)], a: wish(red, closing_tick), b: wish(blue, closing_tick)),
+    ],
+    fixtures: room_of("""
+      .. .. .. .. .. .. .. .. TA
+      .. .. .. .. .. .. .. .. ..
+      P> .. .. .. C> .. .. .. ..
+      .. .. .. .. .. .. .. .. ..
+      .. .. .. .. .. .. .. .. TB
+      """),
+  },
 }

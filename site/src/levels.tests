@@ -109,7 +109,7 @@ test "every level can be solved at par" {
   expect solutions.size == all.size
   for index, level in all {
     machine = level.machine_from(solutions[index])
-    expect (level.id, level.verdict_on(machine)) == (level.id, :solved)
+    expect (level.id, level.puzzle.verdict_on(machine)) == (level.id, :solved)
     expect machine.pieces.size == level.par
   }
 }
@@ -136,8 +136,8 @@ test "the whole game can be played through on the page" with test_tabs {
 }
 
 test "no level is solved before the player has touched it" {
-  expect all.all(level => level.verdict_on(level.first_machine()) != :solved)
-  expect grandfather_letter.verdict_on(grandfather_letter.first_machine()) == :paradox
+  expect all.all(level => level.puzzle.verdict_on(level.first_machine()) != :solved)
+  expect grandfather_letter.puzzle.verdict_on(grandfather_letter.first_machine()) == :paradox
 }
 
 test "the hint for the reply that nobody wrote leads to a solution" {
@@ -148,11 +148,12 @@ test "the hint for the reply that nobody wrote leads to a solution" {
     .. .. .. .. y> c^ -> -v ..
     ## .. .. .. .. .. .. TA ##
     """)
-  expect nobody_wrote.verdict_on(machine) == :solved
+  expect nobody_wrote.puzzle.verdict_on(machine) == :solved
 }
 
 fn histories_after_hours(layout: Str) -> Int {
-  Report(after_hours, after_hours.machine_from(layout)).findings.count(finding => finding.fits())
+  Report(after_hours.puzzle, after_hours.machine_from(layout)).findings
+    .count(finding => finding.fits())
 }
 
 test "each machine that the last hint suggests can be built" {
@@ -177,24 +178,24 @@ test "each machine that the last hint suggests can be built" {
     .. .. .. .. -^ -< .. .. ..
     .. .. .. .. .. .. .. .. TB
     """
-  expect after_hours.verdict_on(sorter) == :solved
+  expect after_hours.puzzle.verdict_on(sorter) == :solved
   expect histories_after_hours(all_fit) == 9 and histories_after_hours(none_fits) == 0
 }
 
 // Otherwise a letter that the machine really can send back would never be tried.
 test "a level lists every stamp that its post has or its stampers can add" {
   for level in all {
-    for mailbag in level.mailbags {
-      expect mailbag.post.all(post => could_emerge(post.letter, level.stamps))
+    for mailbag in level.puzzle.mailbags {
+      expect mailbag.post.all(post => could_emerge(post.letter, level.puzzle.stamps))
     }
 
-    var parts = copy level.stock
-    for tile in level.empty_machine().fixtures.tiles {
+    var parts = copy level.puzzle.stock
+    for tile in level.puzzle.empty_machine().fixtures.tiles {
       if tile is :piece(piece) { parts.push(piece.part) }
     }
 
     for part in parts {
-      if part is :stamper(stamp) { expect level.stamps.has(stamp) }
+      if part is :stamper(stamp) { expect level.puzzle.stamps.has(stamp) }
     }
   }
 }

@@ -43,7 +43,7 @@ fn readable_pieces(pairs: json.Items) -> Map<Square, Piece> {
 
 // The saved pieces are laid again one by one, so any that break the level's rules are left out.
 pub fn Logbook.machine_for(self, level: Level) -> Machine {
-  claim level.owns(result)
+  claim level.puzzle.owns(result)
 
   // A machine that keeps to the rules comes back whole, with nothing added.
   claim if @machines.get(level.id) is some(saved) and is_allowed(level, saved) {
@@ -51,7 +51,7 @@ pub fn Logbook.machine_for(self, level: Level) -> Machine {
   }
 
   pieces = @machines.get(level.id) else return level.first_machine()
-  var machine = level.empty_machine()
+  var machine = level.puzzle.empty_machine()
   for square, piece in pieces {
     // The pieces so far have been laid, and there's stock enough for the rest.
     invariant if is_allowed(level, pieces) {
@@ -76,13 +76,14 @@ spec fn uses_of(part: Part, pieces: Map<Square, Piece>) -> Int {
 }
 
 spec fn is_allowed(level: Level, pieces: Map<Square, Piece>) -> Bool {
-  (every square, _ in pieces { level.fixtures.tiles[square] == :floor }) and every part: Part {
-    part == :belt or uses_of(part, pieces) <= level.stock.count(other => other == part)
-  }
+  (every square, _ in pieces { level.puzzle.fixtures.tiles[square] == :floor })
+    and every part: Part {
+      part == :belt or uses_of(part, pieces) <= level.puzzle.stock.count(other => other == part)
+    }
 }
 
 pub fn Logbook.keep(edit self, level: Level, machine: Machine) {
-  require level.owns(machine)
+  require level.puzzle.owns(machine)
 
   // The player gets back just what they built, and loses no other machine or score.
   claim every square: Square {
@@ -97,8 +98,8 @@ pub fn Logbook.keep(edit self, level: Level, machine: Machine) {
 
 // Marks the level as solved, if this machine solves it.
 pub fn Logbook.credit(edit self, level: Level, machine: Machine) {
-  require level.owns(machine)
-  claim if level.verdict_on(machine) == :solved {
+  require level.puzzle.owns(machine)
+  claim if level.puzzle.verdict_on(machine) == :solved {
     @fewest_pieces.get(level.id) is some(count) and count <= machine.pieces.size
   } else {
     identical(self, old self)
@@ -116,7 +117,7 @@ pub fn Logbook.credit(edit self, level: Level, machine: Machine) {
 
   claim identical(self, Logbook { ..old self, fewest_pieces: @fewest_pieces })
 
-  if level.verdict_on(machine) != :solved { return }
+  if level.puzzle.verdict_on(machine) != :solved { return }
   count = machine.pieces.size
   @fewest_pieces[level.id] = min(count, @fewest_pieces.get(level.id) else count)
 }

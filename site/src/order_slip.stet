@@ -6,15 +6,15 @@ import ./level { Level }
 import ./room { Tray }
 
 pub view OrderSlip(level: Level, number: Int, pieces: Int, best: Int?) {
-  live trays = Tray.all.filter(tray => level.fixtures.tiles.has(:tray(tray)))
+  live trays = Tray.all.filter(tray => level.puzzle.fixtures.tiles.has(:tray(tray)))
 
   <section id="order-slip" class="slip light" aria-label="The order">
     <p class="serial">"Order no. {number}"</p>
     <h2>{level.title}</h2>
     <p class="story">{level.story}</p>
-    for index, mailbag in level.mailbags key index {
+    for index, mailbag in level.puzzle.mailbags key index {
       <div class="mailbag">
-        if level.mailbags.size > 1 { <h3>"Mailbag {index + 1}"</h3> }
+        if level.puzzle.mailbags.size > 1 { <h3>"Mailbag {index + 1}"</h3> }
         <Terms mailbag={mailbag} trays={@trays}/>
       </div>
     }

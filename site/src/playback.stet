@@ -28,7 +28,7 @@ pub live on_stage = if @scene?.track == :lower { @lower } else { @upper }
 // What's shown is never about another level, or a machine that has since been changed.
 tested claim match @report {
   some(shown) => shown.room == workshop.machine.room()
-    and shown.mailbags == workshop.level.mailbags
+    and shown.mailbags == workshop.level.puzzle.mailbags
     and @reel.all(played => shown.findings.has(played.finding))
   none => @reel.is_empty()
 }
@@ -42,7 +42,7 @@ pub action start() {
   restart if running
 
   rewind()
-  found = Report(workshop.level, workshop.machine)
+  found = Report(workshop.level.puzzle, workshop.machine)
   @report = found
   while @is_trying {
     await sleep(time_to_try)

@@ -32,7 +32,7 @@ test "the letter is seen to be delivered before it arrives, and then to go down 
   player.start(tab)
   expect place_of_letter(tab).contains("450px 250px")
   wait(tick_time * 4 + 100ms)
-  expect place_of_letter(tab).contains("750px 350px") and tab.count(css(".traveler")) == 1
+  expect place_of_letter(tab).contains("750px 371px") and tab.count(css(".traveler")) == 1
   wait(tick_time)
   expect place_of_letter(tab).contains(" 50px 150px") and tab.count(css(".traveler")) == 0
   wait(1m)

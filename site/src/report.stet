@@ -2,8 +2,8 @@
 import ./history { History }
 import ./inquiry { Mailbag, Trial, Verdict, fills, fits, is_faithful, judge, try_all }
 import ./letter { Letter, Stamp, could_emerge, describe }
-import ./level { Level, stamps_suffice }
 import ./machine { Machine }
+import ./puzzle { Puzzle, stamps_suffice }
 import ./room { Room }
 
 part proofs/report
@@ -29,19 +29,19 @@ pub type Report {
 pub type Track = upper | lower
 pub data Scene { finding: Finding, track: Track = :upper }
 
-pub fn Report.new(level: Level, machine: Machine) -> Report {
-  require level.owns(machine)
-  claim result.room == machine.room() and result.mailbags == level.mailbags
-  claim result.verdict == level.verdict_on(machine)
-  claim tries_each_once(result.findings, level.mailbags.size, level.stamps)
+pub fn Report.new(puzzle: Puzzle, machine: Machine) -> Report {
+  require puzzle.owns(machine)
+  claim result.room == machine.room() and result.mailbags == puzzle.mailbags
+  claim result.verdict == puzzle.verdict_on(machine)
+  claim tries_each_once(result.findings, puzzle.mailbags.size, puzzle.stamps)
   claim never panics
 
   room = machine.room()
-  findings = findings_in(room, level.mailbags, level.stamps)
-  proof stamps_suffice(level, machine)
-  proof consequences_were_tried(room, level.mailbags, level.stamps, findings)
-  proof judge_agrees(room, level.mailbags, level.stamps, findings)
-  Report { room, mailbags: level.mailbags, verdict: level.verdict_on(machine), findings }
+  findings = findings_in(room, puzzle.mailbags, puzzle.stamps)
+  proof stamps_suffice(puzzle, machine)
+  proof consequences_were_tried(room, puzzle.mailbags, puzzle.stamps, findings)
+  proof judge_agrees(room, puzzle.mailbags, puzzle.stamps, findings)
+  Report { room, mailbags: puzzle.mailbags, verdict: puzzle.verdict_on(machine), findings }
 }
 
 fn findings_in(room: Room, mailbags: [Mailbag], stamps: [Stamp]) -> List<Finding> {

@@ -9,7 +9,7 @@ fn played(report: Report) -> List<Text> {
 
 test "a paradox is played on both of its tracks" {
   level = levels.all[4]
-  report = Report(level, level.first_machine())
+  report = Report(level.puzzle, level.first_machine())
   expect played(report) == ["nothing, upper", "nothing, lower"]
   expect report.explanation()
     == "No history fits. Whatever comes out of the chute, something else goes in."
@@ -19,7 +19,7 @@ test "every history that fits is played, and those that fail come first" {
   level = levels.all[7]
   var machine = level.first_machine()
   _ = machine.place(23, Piece { part: :stamper(:blue), facing: :east })
-  report = Report(level, machine)
+  report = Report(level.puzzle, machine)
   expect played(report) == [
     "nothing, upper", "a plain question, upper", "a blue question, upper",
     "a red question, upper", "a red and blue question, upper",
@@ -32,8 +32,7 @@ test "every history that fits is played, and those that fail come first" {
 test "the paradox that's shown is the circle itself, in the mailbag that has it" {
   // A red letter that emerges is dropped, and a plain one is stamped red and beats the post back
   // in.
-  level = Level {
-    ..levels.all[0],
+  puzzle = Puzzle {
     stamps: [:red],
     mailbags: [
       Mailbag { post: [], order: Order {} },
@@ -46,7 +45,7 @@ test "the paradox that's shown is the circle itself, in the mailbag that has it"
       """),
   }
 
-  report = Report(level, level.empty_machine())
+  report = Report(puzzle, puzzle.empty_machine())
   expect report.findings.map(finding => finding.trial.entered)
     == [none, red, none, plain, red, plain]
   expect played(report) == ["a plain question, upper", "a plain question, lower"]
@@ -56,7 +55,7 @@ test "the paradox that's shown is the circle itself, in the mailbag that has it"
 
 test "a paradox's lower track begins with what went in on the upper" {
   level = levels.all[4]
-  report = Report(level, level.first_machine())
+  report = Report(level.puzzle, level.first_machine())
   histories = report.reel().map(scene => report.history_of(scene))
   expect histories.map(day => day.emerged()) == [none, plain]
   expect histories.map(day => day.entered()) == [plain, none]
@@ -64,7 +63,7 @@ test "a paradox's lower track begins with what went in on the upper" {
 
 test "an order that fails with only the second mailbag says so, and plays that one first" {
   level = levels.all[5]
-  report = Report(level, level.machine_from("""
+  report = Report(level.puzzle, level.machine_from("""
     ## .. .. .. .. .. .. .. ##
     .. .. .. .. Cv .. .. .. ..
     .. P> -> r^ -v .. TB .. ..

@@ -31,7 +31,7 @@ var shelf = Map<Text, Shelved>()
 var drags = Map<Int, Stroke>()
 
 pub live level = levels.all[@level_index]
-pub live parts = every_part.filter(part => part == :belt or @level.stock.has(part))
+pub live parts = every_part.filter(part => part == :belt or @level.puzzle.stock.has(part))
 pub live fewest_pieces = @saved.value.fewest_pieces
 pub live can_undo = @edits.can_undo()
 pub live can_redo = @edits.can_redo()
