@@ -11,7 +11,7 @@ const right_button = 2
 var cursor: Square = square_count / 2
 
 pub view Board() {
-  live room = workshop.machine.room()
+  live tiles = workshop.machine.tiles()
 
   <div class="frame" class.playing={playback.is_playing}>
     <RoomArt machine={workshop.preview} history={playback.on_stage} tick={playback.tick}/>
@@ -29,7 +29,7 @@ pub view Board() {
         <button
           id="square-{square}"
           class="plain"
-          aria-label="{grid.name(square)}, {@room.tiles[square].describe()}"
+          aria-label="{grid.name(square)}, {@tiles[square].describe()}"
           tabindex={if square == @cursor { 0 } else { -1 }}
           on.focus={@cursor = square}
           on.pointerdown={press(event, square)}

@@ -1,15 +1,15 @@
 // Works out how neighboring pieces join up, so that the belts can be drawn as one track.
 import ./grid { Direction, Square }
-import ./room { Piece, Room }
+import ./room { Layout, Piece }
 
 // One way across a square, given by a letter's heading as it comes in and as it goes out.
 pub data Lane { from: Direction, to: Direction }
 
-pub fn lanes_on(room: Room, square: Square) -> List<Lane> {
-  :piece(piece) = room.tiles[square] else return []
+pub fn lanes_on(tiles: Layout, square: Square) -> List<Lane> {
+  :piece(piece) = tiles[square] else return []
   var lanes = List<Lane>()
   for from in Direction.all {
-    if not is_fed(room, square, from) { continue }
+    if not is_fed(tiles, square, from) { continue }
     if from != piece.facing and can_be_crossed(piece) { lanes.push(Lane { from, to: from }) }
     if from != grid.opposite(piece.facing) { lanes.push(Lane { from, to: piece.facing }) }
   }
@@ -18,12 +18,12 @@ pub fn lanes_on(room: Room, square: Square) -> List<Lane> {
 }
 
 // Whether the square behind this one could send a letter onto it with this heading.
-pub fn is_fed(room: Room, square: Square, heading: Direction) -> Bool {
+pub fn is_fed(tiles: Layout, square: Square, heading: Direction) -> Bool {
   behind = grid.neighbor(square, grid.opposite(heading)) else return false
-  match room.tiles[behind] {
+  match tiles[behind] {
     :slot(facing) | :chute(facing) => facing == heading
     :piece(piece) =>
-      piece.facing == heading or (can_be_crossed(piece) and is_fed(room, behind, heading))
+      piece.facing == heading or (can_be_crossed(piece) and is_fed(tiles, behind, heading))
     :floor | :crate | :tray(_) => false
   }
 }

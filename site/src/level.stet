@@ -25,7 +25,7 @@ pub fn Level.first_machine(self) -> Machine {
 pub fn Level.machine_from(self, layout: Str) -> Machine {
   var machine = @puzzle.empty_machine()
   for square, tile in plan.tiles_of(layout) {
-    if tile == machine.fixtures.tiles[square] { continue }
+    if tile == machine.fixtures[square] { continue }
     :piece(piece) = tile else panic("a plan moves a fixture")
     if machine.place(square, piece) is not none { panic("a plan has a piece that can't be laid") }
   }

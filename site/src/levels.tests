@@ -190,7 +190,7 @@ test "a level lists every stamp that its post has or its stampers can add" {
     }
 
     var parts = copy level.puzzle.stock
-    for tile in level.puzzle.empty_machine().fixtures.tiles {
+    for tile in level.puzzle.fixtures.tiles {
       if tile is :piece(piece) { parts.push(piece.part) }
     }
 

@@ -2,8 +2,8 @@
 import json { Json }
 import ./grid { Square }
 import ./level { Level }
-import ./machine { Machine }
-import ./room { Part, Piece }
+import ./machine { Machine, is_allowed }
+import ./room { Piece }
 
 // The maps are keyed by a level's id.
 pub data Logbook is Json {
@@ -46,40 +46,12 @@ pub fn Logbook.machine_for(self, level: Level) -> Machine {
   claim level.puzzle.owns(result)
 
   // A machine that keeps to the rules comes back whole, with nothing added.
-  claim if @machines.get(level.id) is some(saved) and is_allowed(level, saved) {
+  claim if @machines.get(level.id) is some(saved) and is_allowed(level.puzzle.fixtures.tiles, level.puzzle.stock, saved) {
     every square: Square { result.pieces.get(square) == saved.get(square) }
   }
 
   pieces = @machines.get(level.id) else return level.first_machine()
-  var machine = level.puzzle.empty_machine()
-  for square, piece in pieces {
-    // The pieces so far have been laid, and there's stock enough for the rest.
-    invariant if is_allowed(level, pieces) {
-      every other: Square {
-        machine.pieces.get(other) == if _rest.has(other) { none } else { pieces.get(other) }
-      }
-    }
-
-    invariant every part: Part {
-      uses_of(part, machine.pieces) + _rest.entry_list().count(entry => entry.value.part == part)
-        <= uses_of(part, pieces)
-    }
-
-    _ = machine.place(square, piece)
-  }
-
-  machine
-}
-
-spec fn uses_of(part: Part, pieces: Map<Square, Piece>) -> Int {
-  pieces.values().count(piece => piece.part == part)
-}
-
-spec fn is_allowed(level: Level, pieces: Map<Square, Piece>) -> Bool {
-  (every square, _ in pieces { level.puzzle.fixtures.tiles[square] == :floor })
-    and every part: Part {
-      part == :belt or uses_of(part, pieces) <= level.puzzle.stock.count(other => other == part)
-    }
+  Machine.rebuilt(level.puzzle.fixtures.tiles, level.puzzle.stock, pieces)
 }
 
 pub fn Logbook.keep(edit self, level: Level, machine: Machine) {

@@ -7,9 +7,9 @@
 //
 // A tile faces one of > v < ^. Plans are part of the source, so a mistake in one is a panic.
 import ./grid { Direction, square_count }
-import ./room { Part, Piece, Room, Tile }
+import ./room { Layout, Part, Piece, Room, Tile }
 
-pub fn tiles_of(plan: Str) -> [Tile; square_count] {
+pub fn tiles_of(plan: Str) -> Layout {
   words = plan.words().list()
   if words.size != square_count { panic("a plan has the wrong number of squares") }
   var tiles = [Tile.floor; square_count]

@@ -27,7 +27,7 @@ pub live on_stage = if @scene?.track == :lower { @lower } else { @upper }
 
 // What's shown is never about another level, or a machine that has since been changed.
 tested claim match @report {
-  some(shown) => shown.room == workshop.machine.room()
+  some(shown) => shown.room.tiles == workshop.machine.tiles()
     and shown.mailbags == workshop.level.puzzle.mailbags
     and @reel.all(played => shown.findings.has(played.finding))
   none => @reel.is_empty()

@@ -1,5 +1,6 @@
 // An order as the judge sees it. Only a Puzzle can be started, wherever it came from.
 import ./frame { Post }
+import ./grid { square_count }
 import ./history { closing_tick }
 import ./inquiry { Mailbag, Verdict, judge, lists_all_stamps }
 import ./letter { Stamp, could_emerge }
@@ -51,19 +52,34 @@ fn adds_only(part: Part, stamps: [Stamp]) -> Bool {
 
 // Whether the machine was built in this puzzle's room, from its stock.
 pub fn Puzzle.owns(self, machine: Machine) -> Bool {
-  machine.fixtures == @fixtures and machine.stock == @stock
+  machine.fixtures == @fixtures.tiles and machine.stock == @stock
 }
 
 // No machine that a player can build brings in a stamp that its puzzle doesn't list.
 pub proof fn stamps_suffice(puzzle: Puzzle, machine: Machine) {
   require puzzle.owns(machine)
   claim every mailbag in puzzle.mailbags {
-    lists_all_stamps(puzzle.stamps, machine.room(), mailbag)
+    lists_all_stamps(puzzle.stamps, puzzle.room_with(machine), mailbag)
   }
 }
 
-pub fn Puzzle.empty_machine(self) -> Machine { Machine(@fixtures, @stock) }
+pub fn Puzzle.empty_machine(self) -> Machine { Machine(@fixtures.tiles, @stock) }
+
+// The room with the player's pieces in it.
+pub fn Puzzle.room_with(self, machine: Machine) -> Room {
+  require @owns(machine)
+  claim every square in 0..square_count { result.tiles[square] == machine.tile_at(square) }
+
+  var room = @fixtures
+  for square in 0..square_count {
+    if machine.pieces.get(square) is some(piece) { room.install(square, piece) }
+  }
+
+  room
+}
 
 pub fn Puzzle.verdict_on(self, machine: Machine) -> Verdict {
-  judge(machine.room(), @mailbags, @stamps)
+  require @owns(machine)
+
+  judge(@room_with(machine), @mailbags, @stamps)
 }

@@ -31,12 +31,12 @@ pub data Scene { finding: Finding, track: Track = :upper }
 
 pub fn Report.new(puzzle: Puzzle, machine: Machine) -> Report {
   require puzzle.owns(machine)
-  claim result.room == machine.room() and result.mailbags == puzzle.mailbags
+  claim result.room == puzzle.room_with(machine) and result.mailbags == puzzle.mailbags
   claim result.verdict == puzzle.verdict_on(machine)
   claim tries_each_once(result.findings, puzzle.mailbags.size, puzzle.stamps)
   claim never panics
 
-  room = machine.room()
+  room = puzzle.room_with(machine)
   findings = findings_in(room, puzzle.mailbags, puzzle.stamps)
   proof stamps_suffice(puzzle, machine)
   proof consequences_were_tried(room, puzzle.mailbags, puzzle.stamps, findings)

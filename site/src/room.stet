@@ -21,8 +21,11 @@ pub table Tray | label: Str {
 // The post comes in through the slot. Letters leave the slot and the chute the way that they face.
 pub type Tile = floor | crate | slot(Direction) | chute(Direction) | tray(Tray) | piece(Piece)
 
+// What's on each square. Unlike a Room, it may lack a slot or a chute.
+pub type Layout = [Tile; square_count]
+
 pub type Room {
-  pub readonly tiles: [Tile; square_count],
+  pub readonly tiles: Layout,
   pub readonly chute: Square,
   pub readonly slot: Square,
 }
@@ -35,7 +38,7 @@ pub type Room {
     and @tiles[ahead] is :floor | :tray(_) | :piece(_)
 
 // This is none unless the tiles have a slot and exactly one chute, which has a way out.
-pub fn Room.from_tiles(tiles: [Tile; square_count]) -> Room? {
+pub fn Room.from_tiles(tiles: Layout) -> Room? {
   claim if result is some(room) { room.tiles == tiles }
 
   chute = try tiles.find_where(tile => tile is :chute(_))

@@ -14,7 +14,7 @@ const square_size = 100
 const tray_drop = 21
 
 pub view RoomArt(machine: Machine, history: History?, tick: Int) {
-  live room = machine.room()
+  live tiles = machine.tiles()
   live raised_flaps: List<Square> = if history is some(shown) {
     shown.frames[tick].raised_flaps
   } else {
@@ -25,14 +25,14 @@ pub view RoomArt(machine: Machine, history: History?, tick: Int) {
     for square in 0..square_count {
       <g transform={centered_on(square)}>
         <rect class="floor" class.pale={square % 2 == 0} x="-50" y="-50" width="100" height="100"/>
-        if machine.fixtures.tiles[square] is :piece(_) { <Bolts/> }
-        if @room.tiles[square] is :piece(_) { <Conveyor lanes={lanes_on(@room, square)}/> }
+        if machine.fixtures[square] is :piece(_) { <Bolts/> }
+        if @tiles[square] is :piece(_) { <Conveyor lanes={lanes_on(@tiles, square)}/> }
       </g>
     }
     // These come after all of the floor, since a spout reaches over the next square.
     for square in 0..square_count {
       <g transform={centered_on(square)}>
-        match @room.tiles[square] {
+        match @tiles[square] {
           :floor => {}
           :crate => <Crate/>
           :slot(facing) => <Slot facing={facing}/>

@@ -79,8 +79,8 @@ fn tap(edit machine: Machine, tool: Tool, square: Square) -> Refusal? {
 
 // A new piece goes with the flow, but one that forks has to point off to the side to be of use.
 fn fitted(machine: Machine, square: Square, part: Part) -> Piece {
-  room = machine.room()
-  flow = Direction.all.first_where(heading => is_fed(room, square, heading)) else :east
+  tiles = machine.tiles()
+  flow = Direction.all.first_where(heading => is_fed(tiles, square, heading)) else :east
   piece = Piece { part, facing: machine.pieces.get(square)?.facing else flow }
   is_useless = can_be_crossed(piece) and piece.facing == flow
   if is_useless { Piece { part, facing: grid.clockwise(flow) } } else { piece }

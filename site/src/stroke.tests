@@ -1,7 +1,7 @@
 import ./helpers { room_with }
 
 fn empty() -> Machine {
-  Machine(room_with("P> .. .. .. C>"), [:stamper(:red), :flap(:red)])
+  Machine(room_with("P> .. .. .. C>").tiles, [:stamper(:red), :flap(:red)])
 }
 
 fn drag(edit machine: Machine, tool: Tool, squares: [Square]) {
@@ -13,7 +13,7 @@ fn drag(edit machine: Machine, tool: Tool, squares: [Square]) {
 test "a drag lays belts on the squares that it skipped, and leaves fixtures alone" {
   var machine = empty()
   drag(edit machine, :lay(:belt), [0, 5])
-  expect machine.room() == room_with("P> -> -> -> C> ->")
+  expect machine.tiles() == room_with("P> -> -> -> C> ->").tiles
 }
 
 test "going back along a drag takes its belts up again" {
@@ -21,7 +21,7 @@ test "going back along a drag takes its belts up again" {
   drag(edit machine, :lay(:belt), [1, 3, 1])
   expect machine == empty()
   drag(edit machine, :lay(:belt), [1, 3, 2, 11])
-  expect machine.room() == room_with("P> -> -v .. C> .. .. .. .. .. .. -v")
+  expect machine.tiles() == room_with("P> -> -v .. C> .. .. .. .. .. .. -v").tiles
 }
 
 test "a drag turns a stamper, but not a flap or the belt that it ends on" {
@@ -30,22 +30,22 @@ test "a drag turns a stamper, but not a flap or the belt that it ends on" {
   drag(edit machine, :lay(:flap(:red)), [2, 11])
   _ = machine.place(3, Piece { part: :belt, facing: :north })
   drag(edit machine, :lay(:belt), [0, 3])
-  expect machine.room() == room_with("P> R> rv -^ C>")
+  expect machine.tiles() == room_with("P> R> rv -^ C>").tiles
 }
 
 test "a click lays a flap across the flow, and another turns it" {
   var machine = empty()
   drag(edit machine, :lay(:flap(:red)), [1])
-  expect machine.room() == room_with("P> rv .. .. C>")
+  expect machine.tiles() == room_with("P> rv .. .. C>").tiles
   drag(edit machine, :lay(each(Part.belt, Part.flap(:red))), [1])
-  expect machine.room() == room_with("P> r< .. .. C>")
+  expect machine.tiles() == room_with("P> r< .. .. C>").tiles
 }
 
 test "the eraser takes up all that it passes over" {
   var machine = empty()
   drag(edit machine, :lay(:belt), [0, 5])
   drag(edit machine, :eraser, [2, 5])
-  expect machine.room() == room_with("P> -> .. .. C>")
+  expect machine.tiles() == room_with("P> -> .. .. C>").tiles
 }
 
 test "a stamper that's dragged round a ring, back to where it began, isn't laid" {
