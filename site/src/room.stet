@@ -66,6 +66,23 @@ pub fn Part.title(self) -> Text {
   }
 }
 
+pub fn Tile.facing(self) -> Direction? {
+  match self {
+    :slot(facing) | :chute(facing) => facing
+    :piece(piece) => piece.facing
+    :floor | :crate | :tray(_) => none
+  }
+}
+
+pub fn Tile.turned_to(self, facing: Direction) -> Tile {
+  match self {
+    :slot(_) => :slot(facing)
+    :chute(_) => :chute(facing)
+    :piece(piece) => :piece(Piece { ..piece, facing })
+    :floor | :crate | :tray(_) => self
+  }
+}
+
 pub fn Tile.describe(self) -> Text {
   match self {
     :floor => "bare floor"
