@@ -1,8 +1,12 @@
 // Random rooms and post, for the tests that have to hold of any machine.
 import random
+import ./draft { Draft }
 import ./frame { Post }
 import ./grid { Direction, square_count }
+import ./inquiry { Mailbag }
 import ./letter { Letter, Stamp }
+import ./machine { Pieces }
+import ./order { Order }
 import ./room { Part, Piece, Room, Tile, every_part }
 
 pub data Sample { room: Room, post: List<Post> }
@@ -53,4 +57,24 @@ fn random_post(edit rng: random.Rng) -> List<Post> {
   }
 
   post
+}
+
+// A draft whose trays should stay empty, and pieces to lay in it. Some drafts have flaws.
+pub fn written(seed: u32) -> (Draft, Pieces) {
+  var rng = random.new(seed), mailbags = List<Mailbag>(), pieces = Pieces()
+  for _ in 0..=rng.below(2) {
+    var post = random_post(edit rng).filter(next => 0 <= next.tick <= 16)
+    rng.shuffle(edit post)
+    post.truncate(min(post.size, 4))
+    mailbags.push(Mailbag { post, order: Order {} })
+  }
+
+  var draft = Draft { layout: [Tile.floor; square_count], mailbags }
+  for square, tile in random_room(edit rng).tiles {
+    if tile is :piece(piece) and rng.below(10) > 0 { pieces[square] = piece } else { draft.put(square, tile) }
+  }
+
+  for part in every_part { if rng.below(3) == 0 { draft.set_stock(part, rng.below(5)) } }
+  for stamp in Stamp.all { draft.switch_stamp(stamp, rng.below(4) == 0) }
+  (draft, pieces)
 }
