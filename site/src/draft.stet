@@ -1,4 +1,5 @@
 // An order's terms as their author has them. They keep to the limits, but may be unfinished.
+import json { Json }
 import ./grid { Square, square_count }
 import ./history { closing_tick }
 import ./inquiry { Mailbag }
@@ -12,7 +13,7 @@ pub const max_letters = 4
 pub const max_mailbags = 2
 
 // The limits are tested wherever a Draft is read, whether from a save or from a link.
-pub data Draft {
+pub data Draft is Json {
   layout: Layout,
   stock: List<Part> = [],
   // These have been switched on. Others may exist too, for as long as they're needed.

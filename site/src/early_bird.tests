@@ -1,9 +1,14 @@
 // The order that the tests of writing and sending begin from.
+import ./docket { Docket, Parcel }
 import ./draft { Draft }
+import ./grid { Direction, Square }
 import ./helpers { at, plain }
 import ./inquiry { Mailbag }
+import ./machine { Pieces }
 import ./order { Order, Wish }
 import ./plan
+import ./room { Piece }
+import ./wording { Wording }
 
 pub fn draft() -> Draft {
   Draft {
@@ -18,4 +23,26 @@ pub fn draft() -> Draft {
       Mailbag { post: [at(5, plain)], order: Order { a: Wish { letter: plain, by_tick: 2 } } },
     ],
   }
+}
+
+fn belts(route: [(Square, Direction)]) -> Pieces {
+  Map.of(route, ((square, facing)) => (square, Piece { part: :belt, facing }))
+}
+
+pub fn three_belts() -> Pieces { belts([(19, :east), (20, :east), (22, :east)]) }
+
+pub fn five_belts() -> Pieces {
+  belts([(19, :north), (10, :east), (11, :east), (12, :south), (22, :east)])
+}
+
+pub fn parcel() -> Parcel {
+  Parcel { wording: Wording { title: "Early Bird" }, draft: draft(), solution: three_belts() }
+}
+
+// The order as its author has it, once they've solved it with three belts.
+pub fn solved() -> Docket {
+  var docket = Docket.written(parcel().wording, draft())
+  docket.keep(three_belts())
+  docket.credit(three_belts())
+  docket
 }

@@ -31,7 +31,7 @@ fn salvage(text: Str) -> Logbook? {
   book
 }
 
-fn readable_pieces(pairs: json.Items) -> Map<Square, Piece> {
+pub fn readable_pieces(pairs: json.Items) -> Map<Square, Piece> {
   var pieces = Map<Square, Piece>()
   for pair in copy pairs {
     (square, piece) = pair.decode<(Square, Piece)>() catch _ { continue }
