@@ -1,0 +1,87 @@
+// The player's own orders. They're saved apart from the logbook, which has the twelve.
+import json { Json }
+import ./docket { Docket, Parcel }
+
+pub type Cabinet {
+  // They're keyed by id, with the oldest first.
+  pub readonly dockets: Map<Text, Docket> = Map(),
+  // How many saved orders were left out when this was read.
+  pub readonly unreadable: Size = 0,
+}
+
+pub Cabinet is Json
+
+pub fn Cabinet.new() -> Cabinet { Cabinet {} }
+
+// Each order has a line to itself, so no damage to one can make another unreadable.
+pub fn to_text(cabinet: Cabinet) -> Text {
+  cabinet.dockets.map((id, docket) => json.encode((id, docket))).join("\n")
+}
+
+pub fn from_text(text: Str) -> Cabinet? {
+  lines = text.lines()
+  entries = lines.filter_map(entry_in)
+  Cabinet { unreadable: lines.size - entries.size, dockets: Map.of_pairs(entries) }
+}
+
+fn entry_in(line: Str) -> (Text, Docket)? {
+  {
+    saved = json.parse(line)
+    (saved.root().item(0).text(), Docket.from_saved(saved.root().item(1)))
+  } catch _ {
+    return none
+  }
+}
+
+pub fn Cabinet.add(edit self, id: Str, docket: Docket) {
+  require not @dockets.has(id)
+  claim @dockets.get(id) == docket
+  claim every other: Text {
+    other == id or @dockets.get(other) == old @dockets.get(other)
+  }
+
+  @dockets[id] = docket
+}
+
+// Gives the id that the order is under. That's `new_id`, unless it has been received before.
+pub fn Cabinet.receive(edit self, new_id: Str, parcel: Parcel) -> Text {
+  require not @dockets.has(new_id)
+  claim @dockets.get(result) is some(docket) and came_from(docket, parcel)
+  claim every id, docket in old @dockets { @dockets.get(id) == docket }
+  claim if any _, docket in old @dockets { came_from(docket, parcel) } {
+    identical(self, old self)
+  } else {
+    @dockets.get(result) == Docket.received(parcel)
+  }
+
+  for id, docket in @dockets {
+    if came_from(docket, parcel) { return id }
+  }
+
+  @add(new_id, Docket.received(parcel))
+  new_id
+}
+
+fn came_from(docket: Docket, parcel: Parcel) -> Bool {
+  docket.is_received
+    and docket.wording == parcel.wording
+    and docket.draft == parcel.draft
+    and docket.par() == parcel.solution.size
+}
+
+// This does nothing if there's no such order, as when another tab has just deleted it.
+pub fn Cabinet.change(edit self, id: Str, make_change: pure fn(edit Docket)) {
+  claim every other: Text {
+    other == id or @dockets.get(other) == old @dockets.get(other)
+  }
+
+  if edit @dockets.get(id) is some(docket) { make_change(edit docket) }
+}
+
+pub fn Cabinet.delete(edit self, id: Str) {
+  claim every other: Text {
+    @dockets.get(other) == if other == id { none } else { old @dockets.get(other) }
+  }
+
+  @dockets.retain((other, _) => other != id)
+}
