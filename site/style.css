@@ -42,6 +42,8 @@ body {
 .office > main { padding: 0; }
 h2 { font-family: var(--font-heading); }
 h1 { margin: 0 auto 0 0; font-size: 1.65rem; }
+.own-orders { display: flex; gap: 0.4rem; }
+dialog.confirm { overflow-wrap: anywhere; }
 h1 em { color: var(--time); }
 
 /* The orders' tabs are postage stamps. */
@@ -64,8 +66,7 @@ h1 em { color: var(--time); }
 .office [role=tab][aria-selected=true] { background: #f6edd8; color: #99291f; }
 .postmark {
   position: absolute;
-  top: -0.4rem;
-  right: -0.4rem;
+  inset: var(--postmark-inset, -0.4rem -0.4rem auto auto);
   display: grid;
   padding: 2px;
   border-radius: 50%;

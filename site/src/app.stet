@@ -1,5 +1,6 @@
 // The Yesterday Mail Chute, a puzzle about a mail room whose chute delivers into the past.
 import icons { Icon }
+import widgets/dialog
 import widgets/tabs
 import widgets/toasts
 import widgets/tooltips
@@ -9,12 +10,18 @@ import ./findings { Findings, StartButton, VerdictCard }
 import ./handbook { Handbook }
 import ./levels
 import ./order_slip { OrderSlip }
+import ./postmark { Postmark }
 import ./toolbox { Toolbox }
 import ./tracks { Tracks }
 import ./workshop
+import ./your_orders { YourOrders }
+
+// No order is deleted until the player has said yes.
+claim before workshop.delete_order(_) { dialog.confirm returned true }
 
 view Page() {
   var is_reading = false
+  var is_listing = false
 
   <div class="office dark" on.keydown={run_shortcut(event)}>
     <header>
@@ -23,21 +30,24 @@ view Page() {
         <Icon name={icons.book_open}/>"Rules"
       </button>
       <LevelTabs/>
+      <div class="own-orders">
+        <button on.click={@is_listing = true}><Icon name={icons.archive}/>"Your orders"</button>
+        <button on.click={workshop.write_order()}>
+          <Icon name={icons.pen_line}/>"Write an order"
+        </button>
+      </div>
     </header>
     <main>
       <tabs.Panel id="orders" class="desk">
-        <OrderSlip
-          level={workshop.level}
-          number={workshop.level_index + 1}
-          pieces={workshop.machine.pieces.size}
-          best={workshop.fewest_pieces.get(workshop.level.id)}
-        />
+        <OrderSlip key={workshop.open_id}/>
         <div class="bench"><Toolbox/><Board/></div>
         <div class="inquest"><StartButton/><VerdictCard/><Findings/></div>
         <Tracks/>
       </tabs.Panel>
     </main>
     if @is_reading { <Handbook on.close={@is_reading = false}/> }
+    if @is_listing { <YourOrders on.close={@is_listing = false}/> }
+    <dialog.ConfirmDialog/>
     <toasts.ToastList/>
     <tooltips.Tooltips/>
   </div>
@@ -47,11 +57,13 @@ view LevelTabs() {
   <tabs.Tabs
     id="orders"
     aria-label="Orders"
-    items={List.filled_by(levels.all.size, index => Int(index))}
+    items={List.filled_by(levels.all.size, index => some(Int(index)))}
     selected={workshop.level_index}
-    on.select={workshop.open_level(value)}
+    on.select={workshop.open(levels.all[value else return].id)}
   >
-    view label(index) { <LevelStamp index={index}/> }
+    view label(item) {
+      if item is some(index) { <LevelStamp index={index}/> }
+    }
   </tabs.Tabs>
 }
 
@@ -60,13 +72,5 @@ view LevelStamp(index: Int) {
 
   <span class="sr-only">"Order "</span>
   "{index + 1}"
-  if workshop.fewest_pieces.get(@level.id) is some(count) {
-    is_at_par = count <= @level.par
-    <span class="postmark" class.gold={is_at_par}>
-      if is_at_par { <Icon name={icons.star}/> } else { <Icon name={icons.check}/> }
-    </span>
-    <span class="sr-only">
-      if is_at_par { " solved at par" } else { " solved" }
-    </span>
-  }
+  <Postmark best={workshop.fewest_pieces.get(@level.id)} par={@level.par}/>
 }

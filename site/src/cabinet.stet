@@ -15,7 +15,7 @@ pub fn Cabinet.new() -> Cabinet { Cabinet {} }
 
 // Each order has a line to itself, so no damage to one can make another unreadable.
 pub fn to_text(cabinet: Cabinet) -> Text {
-  cabinet.dockets.map((id, docket) => json.encode((id, docket))).join("\n")
+  cabinet.dockets.map((id, docket) => json.encode((id, copy docket))).join("\n")
 }
 
 pub fn from_text(text: Str) -> Cabinet? {

@@ -1,4 +1,6 @@
 // The order that the tests of writing and sending begin from.
+import test_tabs { BrowserTab, open_tab }
+import ./cabinet { Cabinet }
 import ./docket { Docket, Parcel }
 import ./draft { Draft }
 import ./grid { Direction, Square }
@@ -7,6 +9,7 @@ import ./inquiry { Mailbag }
 import ./machine { Pieces }
 import ./order { Order, Wish }
 import ./plan
+import ./player
 import ./room { Piece }
 import ./wording { Wording }
 
@@ -45,4 +48,14 @@ pub fn solved() -> Docket {
   docket.keep(three_belts())
   docket.credit(three_belts())
   docket
+}
+
+// A tab in which the author has that order open.
+pub fn open() -> BrowserTab {
+  var orders = Cabinet()
+  orders.add("early-bird", solved())
+  tab = open_tab("/")
+  tab.store(:local, "orders", cabinet.to_text(orders))
+  player.open_own(tab, 1)
+  tab
 }

@@ -35,8 +35,10 @@ pub view VerdictCard() {
 view Ruling(report: Report) {
   <h2 class="stamped {report.verdict.name}">{headline(report.verdict)}</h2>
   <p>{report.explanation()}</p>
-  if report.verdict == :solved and workshop.level_index + 1 < levels.all.size {
-    <button on.click={open_next_level()}>
+  if report.verdict == :solved
+      and workshop.level_index is some(index)
+      and index + 1 < levels.all.size {
+    <button on.click={open_level(index + 1)}>
       "Next order"
       <Icon name={icons.arrow_right}/>
     </button>
@@ -44,8 +46,8 @@ view Ruling(report: Report) {
 }
 
 // On a phone, the new order would otherwise be off the top of the screen.
-fn open_next_level() {
-  workshop.open_level(workshop.level_index + 1)
+fn open_level(index: Int) {
+  workshop.open(levels.all[index].id)
   Window.scroll_into_view("order-slip")
 }
 
@@ -63,13 +65,13 @@ pub view Findings() {
   }
 
   <section class="findings" aria-label="Histories">
-    for mailbag in 0..workshop.level.puzzle.mailbags.size {
+    for mailbag in 0..workshop.draft.mailbags.size {
       <h3>
         <span>"Out"</span>
         <span>"In"</span>
-        if workshop.level.puzzle.mailbags.size > 1 { "Mailbag {mailbag + 1}" } else { "History" }
+        if workshop.draft.mailbags.size > 1 { "Mailbag {mailbag + 1}" } else { "History" }
       </h3>
-      for guess in candidates(workshop.level.puzzle.stamps) key describe(guess) {
+      for guess in candidates(workshop.draft.stamps()) key describe(guess) {
         match @revealed.first_where(it => it.mailbag == mailbag and it.trial.guess == guess) {
           some(finding) => <TriedRow finding={finding}/>
           none => <UntriedRow guess={guess}/>

@@ -2,13 +2,14 @@
 import ./machine { Machine }
 import ./plan
 import ./puzzle { Puzzle }
+import ./wording { Prose, Title }
 
 pub data Level {
   // Progress is saved under the id, so it must never change.
   key id: Text,
-  title: Text,
-  story: Text,
-  hint: Text,
+  title: Title,
+  story: Prose,
+  hint: Prose,
   // The fewest pieces that it's known to be possible with.
   par: Int,
   puzzle: Puzzle,

@@ -46,7 +46,8 @@ pub fn Logbook.machine_for(self, level: Level) -> Machine {
   claim level.puzzle.owns(result)
 
   // A machine that keeps to the rules comes back whole, with nothing added.
-  claim if @machines.get(level.id) is some(saved) and is_allowed(level.puzzle.fixtures.tiles, level.puzzle.stock, saved) {
+  claim if @machines.get(level.id) is some(saved)
+      and is_allowed(level.puzzle.fixtures.tiles, level.puzzle.stock, saved) {
     every square: Square { result.pieces.get(square) == saved.get(square) }
   }
 

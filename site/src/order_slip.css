@@ -8,6 +8,7 @@
     repeating-linear-gradient(-45deg, #c4372f 0 12px, #f6edd8 0 22px, #2a5ba8 0 34px, #f6edd8 0 44px) border-box;
   box-shadow: 0 8px 24px #0007;
   color: #2c241c;
+  overflow-wrap: anywhere;
 }
 
 .serial, h3 {
@@ -17,7 +18,7 @@
   color: #99291f;
 }
 h2 { margin: 0.15rem 0 0.4rem; font-size: 1.45rem; line-height: 1.15; }
-.story, details p { font: 1rem/1.35 var(--font-heading); }
+.story, details p { font: 1rem/1.35 var(--font-heading); white-space: pre-line; }
 
 .mailbag, dl, details {
   margin-top: 0.6rem;

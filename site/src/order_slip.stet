@@ -2,47 +2,55 @@
 import ./envelope { EnvelopeIcon }
 import ./inquiry { Mailbag }
 import ./letter { Letter, describe }
-import ./level { Level }
-import ./room { Tray }
+import ./room { Layout, Tray }
+import ./workshop
 
-pub view OrderSlip(level: Level, number: Int, pieces: Int, best: Int?) {
-  live trays = Tray.all.filter(tray => level.puzzle.fixtures.tiles.has(:tray(tray)))
+pub view OrderSlip() {
+  live sheet = workshop.sheet
 
   <section id="order-slip" class="slip light" aria-label="The order">
-    <p class="serial">"Order no. {number}"</p>
-    <h2>{level.title}</h2>
-    <p class="story">{level.story}</p>
-    for index, mailbag in level.puzzle.mailbags key index {
+    <p class="serial">
+      if workshop.level_index is some(index) { "Order no. {index + 1}" } else { "Written by you" }
+    </p>
+    <h2>{@sheet.wording.title}</h2>
+    <p class="story">{@sheet.wording.story}</p>
+    for index, mailbag in @sheet.draft.sorted_mailbags() key index {
       <div class="mailbag">
-        if level.puzzle.mailbags.size > 1 { <h3>"Mailbag {index + 1}"</h3> }
-        <Terms mailbag={mailbag} trays={@trays}/>
+        if @sheet.draft.mailbags.size > 1 { <h3>"Mailbag {index + 1}"</h3> }
+        <Terms mailbag={mailbag} layout={@sheet.draft.layout}/>
       </div>
     }
     <dl>
-      <div><dt>"Pieces"</dt><dd>"{pieces}"</dd></div>
-      <div><dt>"Par"</dt><dd>"{level.par}"</dd></div>
-      <div>
-        <dt>"Your best"</dt>
-        <dd>
-          if best is some(count) { "{count}" } else { "–" }
-        </dd>
-      </div>
+      <Figure name="Pieces" count={workshop.machine.pieces.size}/>
+      <Figure name="Par" count={@sheet.par}/>
+      <Figure name="Your best" count={@sheet.best}/>
     </dl>
-    // The first order's hint is also the tutorial.
-    <details key={level.id} open={number == 1}>
-      <summary>"Ask the old clerk"</summary>
-      <p>{level.hint}</p>
-    </details>
+    if not @sheet.wording.hint.is_empty() {
+      // The first order's hint is also the tutorial.
+      <details open={workshop.level_index == 0}>
+        <summary>"Ask the old clerk"</summary>
+        <p>{@sheet.wording.hint}</p>
+      </details>
+    }
   </section>
 }
 
-view Terms(mailbag: Mailbag, trays: [Tray]) {
+view Figure(name: Str, count: Int?) {
+  <div>
+    <dt>{name}</dt>
+    <dd>
+      if count is some(number) { "{number}" } else { "–" }
+    </dd>
+  </div>
+}
+
+view Terms(mailbag: Mailbag, layout: Layout) {
   <ul>
     if mailbag.post.is_empty() { <Term place="Post" contents={none} time="all day"/> }
-    for post in mailbag.post key post.tick {
+    for index, post in mailbag.post key index {
       <Term place="Post" contents={post.letter} time="at tick {post.tick}"/>
     }
-    for tray in trays {
+    for tray in Tray.all {
       if mailbag.order.wish_for(tray) is some(wish) {
         <Term
           place="Tray {tray.label}"
@@ -50,7 +58,7 @@ view Terms(mailbag: Mailbag, trays: [Tray]) {
           time="by tick {wish.by_tick}"
           class="wanted"
         />
-      } else {
+      } else if layout.has(:tray(tray)) {
         <Term place="Tray {tray.label}" contents={none} time="all day" class="wanted"/>
       }
     }

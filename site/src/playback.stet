@@ -1,5 +1,6 @@
 // A started machine: the candidates are tried one by one, and then its histories are played.
 import ./history { History, closing_tick }
+import ./letter { candidates }
 import ./report { Report, Scene, Track }
 import ./workshop
 
@@ -25,10 +26,12 @@ pub live upper = history_on(:upper)
 pub live lower = history_on(:lower)
 pub live on_stage = if @scene?.track == :lower { @lower } else { @upper }
 
-// What's shown is never about another level, or a machine that has since been changed.
+// What's shown is never about another order, or an order or a machine that has since been changed.
 tested claim match @report {
   some(shown) => shown.room.tiles == workshop.machine.tiles()
-    and shown.mailbags == workshop.level.puzzle.mailbags
+    and workshop.puzzle is some(puzzle)
+    and shown.mailbags == puzzle.mailbags
+    and shown.findings.size == puzzle.mailbags.size * candidates(puzzle.stamps).size
     and @reel.all(played => shown.findings.has(played.finding))
   none => @reel.is_empty()
 }
@@ -42,7 +45,7 @@ pub action start() {
   restart if running
 
   rewind()
-  found = Report(workshop.level.puzzle, workshop.machine)
+  found = Report(workshop.puzzle else return, workshop.machine)
   @report = found
   while @is_trying {
     await sleep(time_to_try)

@@ -33,3 +33,19 @@ pub fn start(tab: BrowserTab) {
 }
 
 pub fn verdict(tab: BrowserTab) -> List<Text> { tab.texts(css(".verdict > h2, .verdict > p")) }
+
+// The pieces that are laid, the par and the best score.
+pub fn figures(tab: BrowserTab) -> List<Text> { tab.texts(css(".slip dd")) }
+
+// The title of each of the player's own orders, and how it stands.
+pub fn own_orders(tab: BrowserTab) -> List<Text> {
+  tab.click("Your orders")
+  rows = tab.texts(css(".entry b, .entry small"))
+  tab.click("Close")
+  rows
+}
+
+pub fn open_own(tab: BrowserTab, number: Int) {
+  tab.click("Your orders")
+  tab.click(css(".your-orders li:nth-child({number}) .entry"))
+}

@@ -24,11 +24,7 @@ pub type Tile = floor | crate | slot(Direction) | chute(Direction) | tray(Tray) 
 // What's on each square. Unlike a Room, it may lack a slot or a chute.
 pub type Layout = [Tile; square_count]
 
-pub type Room {
-  pub readonly tiles: Layout,
-  pub readonly chute: Square,
-  pub readonly slot: Square,
-}
+pub type Room { pub readonly tiles: Layout, pub readonly chute: Square, pub readonly slot: Square }
   // A room has exactly one chute.
   claim every square in 0..square_count { (@tiles[square] is :chute(_)) == (square == @chute) }
   claim @tiles[@slot] is :slot(_)

@@ -71,10 +71,17 @@ pub fn written(seed: u32) -> (Draft, Pieces) {
 
   var draft = Draft { layout: [Tile.floor; square_count], mailbags }
   for square, tile in random_room(edit rng).tiles {
-    if tile is :piece(piece) and rng.below(10) > 0 { pieces[square] = piece } else { draft.put(square, tile) }
+    if tile is :piece(piece) and rng.below(10) > 0 {
+      pieces[square] = piece
+    } else {
+      draft.put(square, tile)
+    }
   }
 
-  for part in every_part { if rng.below(3) == 0 { draft.set_stock(part, rng.below(5)) } }
+  for part in every_part {
+    if rng.below(3) == 0 { draft.set_stock(part, rng.below(5)) }
+  }
+
   for stamp in Stamp.all { draft.switch_stamp(stamp, rng.below(4) == 0) }
   (draft, pieces)
 }

@@ -44,7 +44,7 @@ pub view Toolbox() {
         class="ghost icon"
         aria-label="Reset the room"
         data-tip="Reset the room"
-        disabled={workshop.machine == workshop.level.first_machine()}
+        disabled={workshop.machine == workshop.sheet.first_machine}
         on.click={workshop.reset()}
       >
         <Icon name={icons.rotate_ccw}/>

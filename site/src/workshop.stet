@@ -1,16 +1,21 @@
-// The level that's open, and the machine that the player is building for it.
+// The order that's open, and the machine that the player is building for it.
+import page
 import storage
 import extra/undo
 import widgets/toasts
+import ./cabinet { Cabinet }
+import ./docket { Docket }
+import ./flaws { puzzle_of }
 import ./grid { Square }
 import ./levels
 import ./logbook { Logbook }
 import ./machine { Machine, Refusal }
 import ./playback
 import ./room { every_part }
+import ./sheet { Sheet }
 import ./stroke { Stroke, Tool }
 
-// A level as the player left it. Its edits can be undone only from that very machine, or else they
+// An order as the player left it. Its edits can be undone only from that very machine, or else they
 // would erase another tab's work.
 data Shelved { machine: Machine, edits: undo.History<Machine> }
 
@@ -21,8 +26,29 @@ live saved = storage.slot(
   on.outside_change: follow_other_tab(),
 )
 
-pub var level_index: Int = levels.all.find_where(it => it.id == @saved.value.open_level) else 0
-pub var machine = @saved.value.machine_for(levels.all[@level_index])
+live filed = storage.slot(
+  "orders",
+  Cabinet(),
+  from_text: cabinet.from_text,
+  to_text: cabinet.to_text,
+  on.outside_change: follow_other_tab(),
+)
+
+pub live dockets = @filed.value.dockets
+pub var open_id: Text = or_first_level(@saved.value.open_level)
+pub live docket: Docket? = @dockets.get(@open_id)
+
+// This is none while one of the player's own orders is open.
+pub live level_index = levels.all.find_where(it => it.id == or_first_level(@open_id))
+
+pub live sheet = match @level_index {
+  some(index) => Sheet.of_level(levels.all[index], @saved.value)
+  none => Sheet.of_docket(@dockets[@open_id])
+}
+
+// These are this tab's own copies, by which it can tell when another tab has changed the order.
+pub var draft = @sheet.draft
+pub var machine = @sheet.saved_machine
 pub var tool = Tool.lay(:belt)
 var edits = undo.History<Machine>.new()
 var shelf = Map<Text, Shelved>()
@@ -30,8 +56,8 @@ var shelf = Map<Text, Shelved>()
 // Each pointer that's down has a stroke, which isn't part of the machine until it's lifted.
 var drags = Map<Int, Stroke>()
 
-pub live level = levels.all[@level_index]
-pub live parts = every_part.filter(part => part == :belt or @level.puzzle.stock.has(part))
+pub live puzzle = puzzle_of(@draft)
+pub live parts = every_part.filter(part => part == :belt or @draft.stock.has(part))
 pub live fewest_pieces = @saved.value.fewest_pieces
 pub live can_undo = @edits.can_undo()
 pub live can_redo = @edits.can_redo()
@@ -48,24 +74,51 @@ task warn_of_lost_work {
   )
 }
 
-pub fn open_level(index: Int) {
-  if index == @level_index { return }
-  @shelf[@level.id] = Shelved { machine: @machine, edits: @edits }
-  @level_index = index
+task warn_of_lost_orders {
+  run while @filed.value.unreadable > 0
+
+  toasts.show(
+    "{@filed.value.unreadable} of your orders couldn’t be read, and had to be left out.",
+    kind: :warning,
+    duration: 0s,
+  )
+}
+
+// An id may name an order that has been deleted, or that couldn't be read.
+fn or_first_level(id: Str) -> Text {
+  if @dockets.has(id) or levels.all.any(it => it.id == id) { id } else { levels.all[0].id }
+}
+
+pub fn open(take id: Text) {
+  if id == @open_id { return }
+  @shelf[@open_id] = Shelved { machine: @machine, edits: @edits }
+  @open_id = id
   @tool = :lay(:belt)
-  id = @level.id
   @saved.change(it => it.open_level = id)
   load_machine()
   if @shelf.swap_remove(id) is some(left) and left.machine == @machine { @edits = left.edits }
 }
 
+pub fn write_order() {
+  (id, written) = (page.uuid(), Docket.written(@sheet.wording, @draft))
+  @filed.change(it => it.add(id, written))
+  open(id)
+}
+
+pub fn delete_order(id: Str) {
+  @filed.change(it => it.delete(id))
+  open(or_first_level(@open_id))
+}
+
 fn follow_other_tab() {
-  if @saved.value.machine_for(@level) != @machine { load_machine() }
+  open(or_first_level(@open_id))
+  if @sheet.draft != @draft or @sheet.saved_machine != @machine { load_machine() }
 }
 
 fn load_machine() {
   playback.stop()
-  @machine = @saved.value.machine_for(@level)
+  @draft = @sheet.draft
+  @machine = @sheet.saved_machine
   @drags.clear()
   @edits.clear()
 }
@@ -91,11 +144,14 @@ pub fn apply(stroke: Stroke) {
 }
 
 pub fn record_if_solved() {
-  (solving, built) = (@level, @machine)
-  @saved.change(it => it.credit(solving, built))
+  built = @machine
+  match @level_index {
+    some(index) => @saved.change(it => it.credit(levels.all[index], built))
+    none => change_docket(it => it.credit(built.pieces))
+  }
 }
 
-pub fn reset() { commit(@level.first_machine()) }
+pub fn reset() { commit(@sheet.first_machine) }
 
 pub fn undo_edit() {
   if @edits.undo(edit @machine) { note_change() }
@@ -121,8 +177,16 @@ fn commit(changed: Machine) {
 
 fn note_change() {
   playback.stop()
-  (solving, built) = (@level, @machine)
-  @saved.change(it => it.keep(solving, built))
+  built = @machine
+  match @level_index {
+    some(index) => @saved.change(it => it.keep(levels.all[index], built))
+    none => change_docket(it => it.keep(built.pieces))
+  }
+}
+
+fn change_docket(make_change: pure fn(edit Docket)) {
+  id = @open_id
+  @filed.change(it => it.change(id, make_change))
 }
 
 table excuse(refusal: Refusal) -> Str {

@@ -1,0 +1,85 @@
+import test_tabs { css, open_blank_tab, open_tab }
+import ./early_bird
+import ./player { figures, lay, own_orders, standing_on }
+
+with test_tabs
+
+test "a copy is unsolved and empty, and is saved with a machine and a score of its own" {
+  tab = open_tab("/")
+  expect own_orders(tab).is_empty()
+  lay(tab, "F3", "right right down")
+  player.start(tab)
+  tab.click("Write an order")
+  tab.reload()
+  expect figures(tab) == ["0", "–", "–"] and standing_on(tab, "H4") == "tray A"
+  expect own_orders(tab) == ["Yesterday’s Post", "Written by you"]
+
+  lay(tab, "B2", "down right right right right right right down")
+  player.start(tab)
+  expect player.verdict(tab)[0] == "Delivered" and not tab.is_visible("Next order")
+  lay(tab, "A1", "right")
+  tab.reload()
+  expect figures(tab) == ["9", "7", "7"]
+  expect own_orders(tab) == ["Yesterday’s Post", "Written by you · par 7 · your best 7"]
+  tab.click("Order 1 solved at par")
+  expect figures(tab) == ["7", "7", "7"] and standing_on(tab, "B2") == "belt facing east"
+}
+
+test "the keyboard can get back to the twelve from an order of one's own" {
+  tab = early_bird.open()
+  expect tab.count(css("[role=tab][aria-selected=true]")) == 0
+  tab.press_in("Rules", "tab")
+  tab.press("enter")
+  expect tab.is_visible("Order no. 1")
+}
+
+test "deleting asks first, and takes the order from every tab that has it open" {
+  tab = early_bird.open()
+  other = open_tab("/")
+  player.start(other)
+  for control in ["Your orders", "Delete Early Bird", "Cancel"] { tab.click(control) }
+  expect other.texts(css(".slip h2")) == ["Early Bird"]
+  for control in ["Delete Early Bird", "Delete", "Close"] { tab.click(control) }
+  for either in [tab, other] {
+    expect own_orders(either).is_empty() and figures(either) == ["4", "7", "–"]
+    expect either.is_visible("What will come out?")
+  }
+}
+
+test "an order that can't be read is left out with a notice, even if it was the open one" {
+  notice = "1 of your orders couldn’t be read, and had to be left out."
+  tab = early_bird.open()
+  tab.click("Write an order")
+  expect not tab.is_visible(notice)
+  text = try tab.stored(:local, "orders")
+  later = open_blank_tab(browser: "later")
+  later.store(:local, "logbook", try tab.stored(:local, "logbook"))
+  later.store(:local, "orders", text[..text.size - 20])
+  later.visit("/")
+  expect later.is_visible(notice) and later.is_visible("Order no. 1")
+  expect own_orders(later) == ["Early Bird", "Written by you · par 3 · your best 3"]
+}
+
+test "a save from before there were written orders still opens" {
+  tab = open_tab("/")
+  tab.store(
+    :local,
+    "logbook",
+    `{"open_level":"return-of-post","machines":{"return-of-post":`
+      + `[[0,{"part":{"stamper":"reply"},"facing":"south"}]]},"fewest_pieces":{"return-of-post":8}}`,
+  )
+  tab.reload()
+  expect figures(tab) == ["1", "6", "8"] and standing_on(tab, "A1") == "reply stamper facing south"
+  expect tab.count(css(".toast")) == 0
+}
+
+test "an order can be written and played when the storage is full" {
+  tab = open_tab("/")
+  tab.set_storage_full(true)
+  tab.click("Write an order")
+  tab.click("Order 2")
+  player.open_own(tab, 1)
+  lay(tab, "B2", "down right right right right right right down")
+  player.start(tab)
+  expect figures(tab) == ["7", "7", "7"] and tab.is_visible("Written by you")
+}
