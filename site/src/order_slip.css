@@ -54,3 +54,7 @@ dd { margin: 0; font-weight: 700; }
 
 summary { padding: 0; font-size: 0.85rem; color: #24508f; }
 details p { margin-top: 0.3rem; font-style: italic; }
+
+.segmented { display: flex; width: 100%; margin-block: 0.35rem 0.5rem; background: #d9c593; }
+.segmented button { flex: 1; color: #2c241c; }
+.segmented button[aria-pressed=true] { background: #24508f; color: #fffaf0; }

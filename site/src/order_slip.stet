@@ -3,6 +3,7 @@ import ./envelope { EnvelopeIcon }
 import ./inquiry { Mailbag }
 import ./letter { Letter, describe }
 import ./room { Layout, Tray }
+import ./wording_fields { WordingFields }
 import ./workshop
 
 pub view OrderSlip() {
@@ -12,8 +13,13 @@ pub view OrderSlip() {
     <p class="serial">
       if workshop.level_index is some(index) { "Order no. {index + 1}" } else { "Written by you" }
     </p>
-    <h2>{@sheet.wording.title}</h2>
-    <p class="story">{@sheet.wording.story}</p>
+    if workshop.can_edit { <ModeSwitch/> }
+    if workshop.is_editing {
+      <WordingFields wording={@sheet.wording} on.change={workshop.reword(value)}/>
+    } else {
+      <h2>{@sheet.wording.title}</h2>
+      <p class="story">{@sheet.wording.story}</p>
+    }
     for index, mailbag in @sheet.draft.sorted_mailbags() key index {
       <div class="mailbag">
         if @sheet.draft.mailbags.size > 1 { <h3>"Mailbag {index + 1}"</h3> }
@@ -25,7 +31,7 @@ pub view OrderSlip() {
       <Figure name="Par" count={@sheet.par}/>
       <Figure name="Your best" count={@sheet.best}/>
     </dl>
-    if not @sheet.wording.hint.is_empty() {
+    if not workshop.is_editing and not @sheet.wording.hint.is_empty() {
       // The first order's hint is also the tutorial.
       <details open={workshop.level_index == 0}>
         <summary>"Ask the old clerk"</summary>
@@ -33,6 +39,13 @@ pub view OrderSlip() {
       </details>
     }
   </section>
+}
+
+view ModeSwitch() {
+  <div class="segmented" role="group" aria-label="Editing or playing">
+    <button aria-label="Edit the order" aria-pressed={workshop.is_editing} on.click={workshop.set_editing(true)}>"Edit"</button>
+    <button aria-label="Play the order" aria-pressed={not workshop.is_editing} on.click={workshop.set_editing(false)}>"Play"</button>
+  </div>
 }
 
 view Figure(name: Str, count: Int?) {

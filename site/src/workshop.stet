@@ -14,6 +14,7 @@ import ./playback
 import ./room { every_part }
 import ./sheet { Sheet }
 import ./stroke { Stroke, Tool }
+import ./wording { Wording }
 
 // An order as the player left it. Its edits can be undone only from that very machine, or else they
 // would erase another tab's work.
@@ -49,6 +50,7 @@ pub live sheet = match @level_index {
 // These are this tab's own copies, by which it can tell when another tab has changed the order.
 pub var draft = @sheet.draft
 pub var machine = @sheet.saved_machine
+pub var is_editing = false
 pub var tool = Tool.lay(:belt)
 var edits = undo.History<Machine>.new()
 var shelf = Map<Text, Shelved>()
@@ -56,6 +58,7 @@ var shelf = Map<Text, Shelved>()
 // Each pointer that's down has a stroke, which isn't part of the machine until it's lifted.
 var drags = Map<Int, Stroke>()
 
+pub live can_edit = @docket?.is_received == false
 pub live puzzle = puzzle_of(@draft)
 pub live parts = every_part.filter(part => part == :belt or @draft.stock.has(part))
 pub live fewest_pieces = @saved.value.fewest_pieces
@@ -93,7 +96,7 @@ pub fn open(take id: Text) {
   if id == @open_id { return }
   @shelf[@open_id] = Shelved { machine: @machine, edits: @edits }
   @open_id = id
-  @tool = :lay(:belt)
+  set_editing(false)
   @saved.change(it => it.open_level = id)
   load_machine()
   if @shelf.swap_remove(id) is some(left) and left.machine == @machine { @edits = left.edits }
@@ -103,7 +106,15 @@ pub fn write_order() {
   (id, written) = (page.uuid(), Docket.written(@sheet.wording, @draft))
   @filed.change(it => it.add(id, written))
   open(id)
+  set_editing(true)
 }
+
+pub fn set_editing(is_on: Bool) {
+  @is_editing = is_on
+  @tool = :lay(:belt)
+}
+
+pub fn reword(wording: Wording) { change_docket(it => it.reword(wording)) }
 
 pub fn delete_order(id: Str) {
   @filed.change(it => it.delete(id))
