@@ -11,6 +11,7 @@ import ./handbook { Handbook }
 import ./levels
 import ./order_slip { OrderSlip }
 import ./postmark { Postmark }
+import ./terms_form { TermsForm }
 import ./toolbox { Toolbox }
 import ./tracks { Tracks }
 import ./workshop
@@ -40,7 +41,11 @@ view Page() {
     <main>
       <tabs.Panel id="orders" class="desk">
         <OrderSlip key={workshop.open_id}/>
-        <div class="bench"><Toolbox/><Board/></div>
+        <div class="bench">
+          <Toolbox/>
+          <Board/>
+          if workshop.is_editing { <TermsForm/> }
+        </div>
         <div class="inquest"><StartButton/><VerdictCard/><Findings/></div>
         <Tracks/>
       </tabs.Panel>

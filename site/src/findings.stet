@@ -1,6 +1,7 @@
 // The start button, the verdict, and the list of what was tried.
 import icons { Icon }
 import ./envelope { EnvelopeIcon }
+import ./flaws { flaws_of }
 import ./inquiry { Outcome, Verdict }
 import ./letter { Letter, candidates, describe }
 import ./levels
@@ -10,7 +11,7 @@ import ./words { capitalized }
 import ./workshop
 
 pub view StartButton() {
-  <button class="primary start" on.click={playback.start()}>
+  <button class="primary start" disabled={workshop.puzzle is none} on.click={playback.start()}>
     <Icon name={icons.power}/>
     "Start the machine"
   </button>
@@ -18,7 +19,12 @@ pub view StartButton() {
 
 pub view VerdictCard() {
   <div class="verdict" role="status">
-    if playback.is_trying {
+    if workshop.puzzle is none {
+      <h2>"This order can’t be started"</h2>
+      for index, flaw in flaws_of(workshop.draft) key index {
+        <p class="unfilled">{flaw.sentence(workshop.draft.mailbags.size)}</p>
+      }
+    } else if playback.is_trying {
       <h2>"Trying each letter…"</h2>
     } else if playback.report is some(report) {
       <Ruling report={report}/>

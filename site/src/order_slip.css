@@ -17,6 +17,7 @@
   text-transform: uppercase;
   color: #99291f;
 }
+.serial { position: relative; --postmark-inset: 0 0 auto auto; }
 h2 { margin: 0.15rem 0 0.4rem; font-size: 1.45rem; line-height: 1.15; }
 .story, details p { font: 1rem/1.35 var(--font-heading); white-space: pre-line; }
 

@@ -2,6 +2,7 @@
 import ./envelope { EnvelopeIcon }
 import ./inquiry { Mailbag }
 import ./letter { Letter, describe }
+import ./postmark { Postmark }
 import ./room { Layout, Tray }
 import ./wording_fields { WordingFields }
 import ./workshop
@@ -11,7 +12,10 @@ pub view OrderSlip() {
 
   <section id="order-slip" class="slip light" aria-label="The order">
     <p class="serial">
-      if workshop.level_index is some(index) { "Order no. {index + 1}" } else { "Written by you" }
+      if workshop.level_index is some(index) { "Order no. {index + 1}" } else {
+        "Written by you"
+        <Postmark best={@sheet.best} par={@sheet.par}/>
+      }
     </p>
     if workshop.can_edit { <ModeSwitch/> }
     if workshop.is_editing {

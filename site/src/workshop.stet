@@ -5,11 +5,12 @@ import extra/undo
 import widgets/toasts
 import ./cabinet { Cabinet }
 import ./docket { Docket }
+import ./draft { Draft }
 import ./flaws { puzzle_of }
 import ./grid { Square }
 import ./levels
 import ./logbook { Logbook }
-import ./machine { Machine, Refusal }
+import ./machine { Machine, Pieces, Refusal }
 import ./playback
 import ./room { every_part }
 import ./sheet { Sheet }
@@ -18,7 +19,7 @@ import ./wording { Wording }
 
 // An order as the player left it. Its edits can be undone only from that very machine, or else they
 // would erase another tab's work.
-data Shelved { machine: Machine, edits: undo.History<Machine> }
+data Shelved { machine: Machine, edits: undo.History<Pieces> }
 
 live saved = storage.slot(
   "logbook",
@@ -52,7 +53,7 @@ pub var draft = @sheet.draft
 pub var machine = @sheet.saved_machine
 pub var is_editing = false
 pub var tool = Tool.lay(:belt)
-var edits = undo.History<Machine>.new()
+var edits = undo.History<Pieces>.new()
 var shelf = Map<Text, Shelved>()
 
 // Each pointer that's down has a stroke, which isn't part of the machine until it's lifted.
@@ -116,6 +117,20 @@ pub fn set_editing(is_on: Bool) {
 
 pub fn reword(wording: Wording) { change_docket(it => it.reword(wording)) }
 
+pub fn revise(make_change: fn(edit Draft)) {
+  var changed = @draft
+  make_change(edit changed)
+  if changed == @draft { return }
+  playback.stop()
+  refitted = changed.machine_of(@machine.pieces)
+
+  // If the change was a slip and is put right, Undo can bring back the pieces that it took.
+  if refitted.pieces != @machine.pieces { @edits.record(@machine.pieces) }
+  @draft = changed
+  @machine = refitted
+  change_docket(it => it.revise(changed))
+}
+
 pub fn delete_order(id: Str) {
   @filed.change(it => it.delete(id))
   open(or_first_level(@open_id))
@@ -164,12 +179,18 @@ pub fn record_if_solved() {
 
 pub fn reset() { commit(@sheet.first_machine) }
 
-pub fn undo_edit() {
-  if @edits.undo(edit @machine) { note_change() }
-}
+pub fn undo_edit() { retrace(is_forward: false) }
+pub fn redo_edit() { retrace(is_forward: true) }
 
-pub fn redo_edit() {
-  if @edits.redo(edit @machine) { note_change() }
+// The order may have changed since a step was taken, so each is rebuilt for it as it now stands.
+fn retrace(is_forward: Bool) {
+  var pieces = copy @machine.pieces
+  while if is_forward { @edits.redo(edit pieces) } else { @edits.undo(edit pieces) } {
+    rebuilt = @draft.machine_of(pieces)
+    if rebuilt == @machine { continue }
+    @machine = rebuilt
+    return note_change()
+  }
 }
 
 fn after(strokes: [Stroke]) -> (Machine, Refusal?) {
@@ -181,7 +202,7 @@ fn after(strokes: [Stroke]) -> (Machine, Refusal?) {
 
 fn commit(changed: Machine) {
   if changed == @machine { return }
-  @edits.record(@machine)
+  @edits.record(@machine.pieces)
   @machine = changed
   note_change()
 }
