@@ -36,7 +36,7 @@ body {
   display: flex;
   flex-wrap: wrap;
   align-items: center;
-  gap: 0.5rem 1rem;
+  gap: 0.5rem;
   margin-bottom: 0.8rem;
 }
 .office > main { padding: 0; }
@@ -89,6 +89,7 @@ h1 em { color: var(--time); }
   padding: 0;
 }
 .bench { grid-area: bench; }
+.below-bench { grid-area: tracks; }
 .inquest { grid-area: inquest; display: flex; flex-direction: column; gap: 0.7rem; }
 
 @media (width < 72rem) {

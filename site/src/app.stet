@@ -12,7 +12,7 @@ import ./levels
 import ./order_slip { OrderSlip }
 import ./postmark { Postmark }
 import ./terms_form { TermsForm }
-import ./toolbox { Toolbox }
+import ./toolbox { AuthorsToolbox, Toolbox }
 import ./tracks { Tracks }
 import ./workshop
 import ./your_orders { YourOrders }
@@ -42,12 +42,14 @@ view Page() {
       <tabs.Panel id="orders" class="desk">
         <OrderSlip key={workshop.open_id}/>
         <div class="bench">
-          <Toolbox/>
+          if workshop.is_editing { <AuthorsToolbox/> } else { <Toolbox/> }
           <Board/>
-          if workshop.is_editing { <TermsForm/> }
         </div>
         <div class="inquest"><StartButton/><VerdictCard/><Findings/></div>
-        <Tracks/>
+        <div class="below-bench">
+          if workshop.is_editing { <TermsForm/> }
+          <Tracks/>
+        </div>
       </tabs.Panel>
     </main>
     if @is_reading { <Handbook on.close={@is_reading = false}/> }

@@ -9,6 +9,9 @@
 /* The belts roll and the letters glide only while a history plays, and not while it's scrubbed. */
 .frame.playing { --belts: running; --glide: 400ms; }
 
+/* The author's tools don't work on their machine, so it fades while they edit. */
+.frame.editing { --laid-opacity: 0.4; }
+
 .squares {
   position: absolute;
   inset: 0;

@@ -13,7 +13,7 @@ var cursor: Square = square_count / 2
 pub view Board() {
   live tiles = workshop.machine.tiles()
 
-  <div class="frame" class.playing={playback.is_playing}>
+  <div class="frame" class.playing={playback.is_playing} class.editing={workshop.is_editing}>
     <RoomArt machine={workshop.preview} history={playback.on_stage} tick={playback.tick}/>
     <div
       class="squares"
@@ -44,7 +44,9 @@ pub view Board() {
 
 fn press(event: PointerEvent, square: Square) {
   if event.button == 0 { workshop.begin_drag(event.id, Stroke(workshop.tool, square)) }
-  if event.button == right_button { workshop.begin_drag(event.id, Stroke(:eraser, square)) }
+  if event.button == right_button {
+    workshop.begin_drag(event.id, Stroke(workshop.eraser, square))
+  }
 }
 
 fn follow(event: PointerEvent) {
@@ -60,7 +62,7 @@ fn press_key(event: KeyEvent) {
     "ArrowDown" => step(:south, event.shift)
     "ArrowLeft" => step(:west, event.shift)
     "ArrowUp" => step(:north, event.shift)
-    "Delete" | "Backspace" => workshop.apply(Stroke(:eraser, @cursor))
+    "Delete" | "Backspace" => workshop.apply(Stroke(workshop.eraser, @cursor))
     else => return
   }
 

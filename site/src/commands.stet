@@ -1,7 +1,8 @@
 // The keyboard shortcuts that work anywhere on the page.
 import widgets/shortcuts { Command }
 import ./playback
-import ./stroke { Tool }
+import ./room { every_part }
+import ./stroke { Tool, bolting }
 import ./workshop
 
 pub type Action = start | pause | step(ticks: Int) | undo | redo | cancel_drag | pick(Tool)
@@ -11,17 +12,36 @@ const always_there: List<Command<Action>> = [
   Command { id: :pause, label: "Play or pause", keys: "p" },
   Command { id: :step(-1), label: "One tick back", keys: "," },
   Command { id: :step(1), label: "One tick forward", keys: "." },
-  Command { id: :undo, label: "Undo", keys: "mod+z" },
-  Command { id: :redo, label: "Redo", keys: "mod+shift+z" },
   Command { id: :cancel_drag, label: "Cancel a drag", keys: "escape" },
-  Command { id: :pick(:eraser), label: "Eraser", keys: "e" },
 ]
 
-pub live commands = always_there + List.filled_by(workshop.parts.size, index => tool_command(index))
+const for_playing: List<Command<Action>> = [
+  Command { id: :undo, label: "Undo", keys: "mod+z" },
+  Command { id: :redo, label: "Redo", keys: "mod+shift+z" },
+  picking(:eraser, "e"),
+]
 
-fn tool_command(index: Int) -> Command<Action> {
-  tool = Tool.lay(workshop.parts[index])
-  Command { id: Action.pick(tool), label: tool.title(), keys: "{index + 1}" }
+const for_editing: List<Command<Action>> = [
+  picking(:furnish(:crate), "x"),
+  picking(:furnish(:slot(:east)), "l"),
+  picking(:furnish(:chute(:east)), "c"),
+  picking(:furnish(:tray(:a)), "a"),
+  picking(:furnish(:tray(:b)), "b"),
+  picking(:furnish(:floor), "e"),
+]
+
+pub live commands = always_there + if workshop.is_editing {
+  for_editing + numbered(every_part.map(bolting))
+} else {
+  for_playing + numbered(workshop.parts.map(part => Tool.lay(part)))
+}
+
+fn numbered(tools: [Tool]) -> List<Command<Action>> {
+  List.filled_by(tools.size, index => picking(tools[index], "{index + 1}"))
+}
+
+fn picking(tool: Tool, keys: shortcuts.Keys) -> Command<Action> {
+  Command { id: Action.pick(tool), label: tool.title(), keys }
 }
 
 var listener = shortcuts.Listener()

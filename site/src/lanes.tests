@@ -1,7 +1,7 @@
-import ./helpers { room_with }
+import ./helpers { layout_with }
 
 fn drawn(top: Str, square: Square) -> List<Text> {
-  lanes_on(room_with(top).tiles, square).map(lane => "{lane.from.name} to {lane.to.name}")
+  lanes_on(layout_with(top), square).map(lane => "{lane.from.name} to {lane.to.name}")
 }
 
 test "a belt curves from each side that feeds it" {

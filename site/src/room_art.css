@@ -3,6 +3,8 @@ svg { display: block; width: 100%; }
 .floor { fill: #22393d; shape-rendering: crispEdges; }
 .floor.pale { fill: #274146; }
 
+.laid { opacity: var(--laid-opacity, 1); }
+
 .gliding .letter { transition: translate var(--glide, 0s) ease-in-out; }
 .letter > g { filter: drop-shadow(0 3px 3px #000a); }
 .letter > .traveler { filter: drop-shadow(0 0 5px #8c52ff) drop-shadow(0 0 9px var(--time)); }

@@ -6,7 +6,7 @@ import ./history { History }
 import ./lanes { lanes_on }
 import ./machine { Machine }
 import ./room { Tile }
-import ./tile_art { Bolts, Chute, Conveyor, Crate, PieceArt, Slot, TrayArt }
+import ./tile_art { Bolts, Conveyor, TileArt }
 
 const square_size = 100
 
@@ -26,23 +26,21 @@ pub view RoomArt(machine: Machine, history: History?, tick: Int) {
       <g transform={centered_on(square)}>
         <rect class="floor" class.pale={square % 2 == 0} x="-50" y="-50" width="100" height="100"/>
         if machine.fixtures[square] is :piece(_) { <Bolts/> }
-        if @tiles[square] is :piece(_) { <Conveyor lanes={lanes_on(@tiles, square)}/> }
+        if @tiles[square] is :piece(_) {
+          <g class.laid={machine.pieces.has(square)}>
+            <Conveyor lanes={lanes_on(@tiles, square)}/>
+          </g>
+        }
       </g>
     }
     // These come after all of the floor, since a spout reaches over the next square.
     for square in 0..square_count {
-      <g transform={centered_on(square)}>
-        match @tiles[square] {
-          :floor => {}
-          :crate => <Crate/>
-          :slot(facing) => <Slot facing={facing}/>
-          :chute(facing) => <Chute
-            facing={facing}
-            lamps_lit={if tick <= ticks_back { tick } else { 0 }}
-          />
-          :tray(tray) => <TrayArt tray={tray}/>
-          :piece(piece) => <PieceArt piece={piece} is_raised={@raised_flaps.has(square)}/>
-        }
+      <g class.laid={machine.pieces.has(square)} transform={centered_on(square)}>
+        <TileArt
+          tile={@tiles[square]}
+          lamps_lit={if tick <= ticks_back { tick } else { 0 }}
+          is_raised={@raised_flaps.has(square)}
+        />
       </g>
     }
     if history is some(shown) { <Letters history={shown} tick={tick}/> }

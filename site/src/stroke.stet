@@ -1,16 +1,25 @@
-// What a click or a drag does to a machine.
+// What a click or a drag does to a machine, or to the floor of an order that's being written.
+import ./draft { Draft, are_alike, is_unique }
 import ./grid { Direction, Square }
 import ./lanes { can_be_crossed, is_fed }
 import ./machine { Machine, Refusal }
-import ./room { Part, Piece }
+import ./room { Part, Piece, Tile }
 import ./words { capitalized }
 
-pub type Tool = lay(Part) | eraser
+// Only an author furnishes, and their eraser is the tool that puts down bare floor.
+pub type Tool = lay(Part) | eraser | furnish(Tile)
+
+pub fn bolting(part: Part) -> Tool { :furnish(:piece(Piece { part, facing: :east })) }
 
 pub fn Tool.title(self) -> Text {
   match self {
     :lay(part) => capitalized(part.title())
-    :eraser => "Eraser"
+    :eraser | :furnish(:floor) => "Eraser"
+    :furnish(:crate) => "Crate"
+    :furnish(:slot(_)) => "Slot"
+    :furnish(:chute(_)) => "Chute"
+    :furnish(:tray(tray)) => "Tray {tray.label}"
+    :furnish(:piece(piece)) => "Bolted {piece.part.title()}"
   }
 }
 
@@ -55,6 +64,7 @@ pub fn Stroke.apply(self, edit machine: Machine) -> Refusal? {
     :lay(:belt) => lay_belts(edit machine, @steps)
     :lay(_) if @end() == @start => {}
     :lay(part) => return machine.place(@start, Piece { part, facing: toward(@start, @end()) })
+    :furnish(_) => {}
     :eraser => {
       _ = machine.remove(@start)
       for step in @steps { _ = machine.remove(step.to) }
@@ -65,7 +75,8 @@ pub fn Stroke.apply(self, edit machine: Machine) -> Refusal? {
 }
 
 fn tap(edit machine: Machine, tool: Tool, square: Square) -> Refusal? {
-  :lay(part) = tool else return machine.remove(square)
+  if tool == :eraser { return machine.remove(square) }
+  :lay(part) = tool else return none
   piece = match machine.pieces.get(square) {
     some(there) if part == :belt or part == there.part => Piece {
       ..there,
@@ -96,4 +107,36 @@ fn lay_belts(edit machine: Machine, steps: [Step]) {
       _ = machine.place(step.to, Piece { ..piece, part: :belt })
     }
   }
+}
+
+// An author's stroke, which works much as a player's does.
+pub fn Stroke.furnish(self, edit draft: Draft) {
+  :furnish(tile) = @tool else return
+  if not @has_moved { return draft.put(@start, tapped(draft, tile, @start)) }
+  if @steps.is_empty() { return }
+  squares = [@start] + @steps.map(step => step.to)
+  match tile {
+    :floor => for square in squares { draft.put(square, tile) }
+    :crate => for square in squares {
+      if draft.layout[square] == :floor { draft.put(square, tile) }
+    }
+    :tray(_) => draft.put(@end(), tile)
+    :piece(piece) if piece.part == :belt => for step in @steps {
+      belt = tile.turned_to(step.heading)
+      there = draft.layout[step.from]
+      if there == :floor or are_alike(there, belt) { draft.put(step.from, belt) }
+      if draft.layout[step.to] == :floor { draft.put(step.to, belt) }
+    }
+    else => if @end() != @start { draft.put(@start, tile.turned_to(toward(@start, @end()))) }
+  }
+}
+
+// A tap turns the same thing if it's there already. A slot or a chute that moves keeps its aim.
+fn tapped(draft: Draft, tile: Tile, square: Square) -> Tile {
+  there = draft.layout[square]
+  if are_alike(there, tile) and there.facing() is some(facing) {
+    return there.turned_to(grid.clockwise(facing))
+  }
+
+  draft.layout.first_where(other => is_unique(other) and are_alike(other, tile)) else tile
 }

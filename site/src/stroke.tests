@@ -1,7 +1,8 @@
-import ./helpers { room_with }
+import ./early_bird
+import ./helpers { layout_with }
 
 fn empty() -> Machine {
-  Machine(room_with("P> .. .. .. C>").tiles, [:stamper(:red), :flap(:red)])
+  Machine(layout_with("P> .. .. .. C>"), [:stamper(:red), :flap(:red)])
 }
 
 fn drag(edit machine: Machine, tool: Tool, squares: [Square]) {
@@ -13,7 +14,7 @@ fn drag(edit machine: Machine, tool: Tool, squares: [Square]) {
 test "a drag lays belts on the squares that it skipped, and leaves fixtures alone" {
   var machine = empty()
   drag(edit machine, :lay(:belt), [0, 5])
-  expect machine.tiles() == room_with("P> -> -> -> C> ->").tiles
+  expect machine.tiles() == layout_with("P> -> -> -> C> ->")
 }
 
 test "going back along a drag takes its belts up again" {
@@ -21,7 +22,7 @@ test "going back along a drag takes its belts up again" {
   drag(edit machine, :lay(:belt), [1, 3, 1])
   expect machine == empty()
   drag(edit machine, :lay(:belt), [1, 3, 2, 11])
-  expect machine.tiles() == room_with("P> -> -v .. C> .. .. .. .. .. .. -v").tiles
+  expect machine.tiles() == layout_with("P> -> -v .. C> .. .. .. .. .. .. -v")
 }
 
 test "a drag turns a stamper, but not a flap or the belt that it ends on" {
@@ -30,22 +31,22 @@ test "a drag turns a stamper, but not a flap or the belt that it ends on" {
   drag(edit machine, :lay(:flap(:red)), [2, 11])
   _ = machine.place(3, Piece { part: :belt, facing: :north })
   drag(edit machine, :lay(:belt), [0, 3])
-  expect machine.tiles() == room_with("P> R> rv -^ C>").tiles
+  expect machine.tiles() == layout_with("P> R> rv -^ C>")
 }
 
 test "a click lays a flap across the flow, and another turns it" {
   var machine = empty()
   drag(edit machine, :lay(:flap(:red)), [1])
-  expect machine.tiles() == room_with("P> rv .. .. C>").tiles
+  expect machine.tiles() == layout_with("P> rv .. .. C>")
   drag(edit machine, :lay(each(Part.belt, Part.flap(:red))), [1])
-  expect machine.tiles() == room_with("P> r< .. .. C>").tiles
+  expect machine.tiles() == layout_with("P> r< .. .. C>")
 }
 
 test "the eraser takes up all that it passes over" {
   var machine = empty()
   drag(edit machine, :lay(:belt), [0, 5])
   drag(edit machine, :eraser, [2, 5])
-  expect machine.tiles() == room_with("P> -> .. .. C>").tiles
+  expect machine.tiles() == layout_with("P> -> .. .. C>")
 }
 
 test "a stamper that's dragged round a ring, back to where it began, isn't laid" {
@@ -72,4 +73,27 @@ test "however a stamper's drag wanders, it faces the pointer or isn't laid" (mov
       expect stroke.end() == start
     }
   }
+}
+
+// What's on Early Bird's middle row, from A3 to G3, after one stroke.
+fn furnished(tool: Tool, squares: [Square]) -> List<Tile> {
+  var draft = early_bird.draft(), stroke = Stroke(tool, squares[0])
+  for square in squares { stroke.extend_to(square) }
+  stroke.furnish(edit draft)
+  draft.layout[18..25]
+}
+
+fn row(top: Str) -> List<Tile> { layout_with(top)[..7] }
+
+test "an author's tap moves the chute or turns it, and a drag aims it" {
+  expect furnished(:furnish(:chute(:north)), [19]) == row("P> C> .. .. .. TA")
+  expect furnished(:furnish(:chute(:north)), [21]) == row("P> .. .. Cv .. TA")
+  expect furnished(:furnish(:chute(:east)), [20, 11]) == row("P> .. C^ .. .. TA")
+}
+
+test "an author's drag of crates or belts spares the fixtures, and the eraser's doesn't" {
+  expect furnished(:furnish(:crate), [18, 24]) == row("P> ## ## C> ## TA ##")
+  expect furnished(bolting(:belt), [23, 18]) == row("P> -< -< C> -< TA")
+  expect furnished(:furnish(:floor), [22, 24]) == row("P> .. .. C>")
+  expect furnished(:furnish(:tray(:a)), [23, 19]) == row("P> TA .. C>")
 }

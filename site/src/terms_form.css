@@ -1,7 +1,7 @@
 .terms {
   display: grid;
   gap: 0.8rem;
-  margin-top: 0.7rem;
+  margin-bottom: 0.7rem;
   padding: 0.7rem;
   border: 1px solid var(--edge);
   border-radius: 10px;
@@ -33,7 +33,7 @@ select { width: 100%; min-width: 0; }
   grid-template-columns: repeat(auto-fill, minmax(14rem, 1fr));
   gap: 0.3rem 1.2rem;
 }
-.stock label { grid-template-columns: auto 1fr 4.2rem; align-items: center; margin: 0; }
+.stock label { display: grid; grid-template-columns: auto 1fr 4.2rem; align-items: center; margin: 0; }
 
 /* On a phone the tick goes below its letter, whose name would otherwise be cut short. */
 @media (width < 32rem) {

@@ -4,7 +4,18 @@ import ./frame { ticks_back }
 import ./grid { Direction }
 import ./lanes { Lane }
 import ./letter { Stamp }
-import ./room { Piece, Tray }
+import ./room { Piece, Tile, Tray }
+
+pub view TileArt(tile: Tile, lamps_lit: Int = 0, is_raised: Bool = false) {
+  match tile {
+    :floor => {}
+    :crate => <Crate/>
+    :slot(facing) => <Slot facing={facing}/>
+    :chute(facing) => <Chute facing={facing} lamps_lit={lamps_lit}/>
+    :tray(tray) => <TrayArt tray={tray}/>
+    :piece(piece) => <PieceArt piece={piece} is_raised={is_raised}/>
+  }
+}
 
 // The rails all go down first, so that lanes which fork or merge look like one belt.
 pub view Conveyor(lanes: [Lane]) {
@@ -66,26 +77,26 @@ pub view Bolts() {
   <path class="bolts" d="M -39 -39 h 0 M 39 -39 h 0 M -39 39 h 0 M 39 39 h 0"/>
 }
 
-pub view Crate() {
+view Crate() {
   <rect class="crate" x="-42" y="-42" width="84" height="84" rx="4"/>
   <path class="slats" d="M -31 -31 h 62 v 62 h -62 Z l 62 62 M 31 -31 l -62 62"/>
 }
 
-pub view Slot(facing: Direction) {
+view Slot(facing: Direction) {
   <Spout facing={facing}/>
   <rect class="postbox" x="-38" y="-38" width="76" height="76" rx="12"/>
   <rect class="slit" x="-27" y="2" width="54" height="14" rx="4"/>
   <text class="engraving" y="-10">"POST"</text>
 }
 
-pub view TrayArt(tray: Tray) {
+view TrayArt(tray: Tray) {
   <rect class="tray" x="-45" y="-47" width="90" height="94" rx="9"/>
   <rect class="felt" x="-37" y="-41" width="74" height="82" rx="4"/>
   <text class="tray-name" y="-12">{tray.label}</text>
 }
 
 // The lamps round the rim count up to the tick when the hatch opens.
-pub view Chute(facing: Direction, lamps_lit: Int) {
+view Chute(facing: Direction, lamps_lit: Int) {
   <Spout facing={facing}/>
   <circle class="rim" r="43"/>
   for lamp in 1..=ticks_back {

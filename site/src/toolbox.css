@@ -30,6 +30,11 @@ svg, .eraser { flex: none; width: 2.5rem; height: 2rem; }
 .crowded .eraser, .crowded svg { width: 100%; }
 .crowded .name { display: none; }
 
+.furniture { gap: 0.2rem; margin-bottom: 0.3rem; }
+.furniture .tool { flex: 1; min-width: 2.8rem; max-width: 5.5rem; padding-inline: 0; }
+.bolted .tool { min-width: 1.9rem; padding-block: 0.3rem; }
+.bolted .tool[aria-pressed=false] { background: #46565e; }
+
 .spare {
   position: absolute;
   top: -0.3rem;

@@ -1,10 +1,12 @@
 // The row of tools above the board, and a line about the one that's in hand.
 import icons { Icon }
-import ./room { Part, Piece }
+import ./room { Part, Piece, Tile, every_part }
 import ./lanes { Lane }
-import ./stroke { Tool }
-import ./tile_art { Conveyor, PieceArt }
+import ./stroke { Tool, bolting }
+import ./tile_art { Conveyor, PieceArt, TileArt }
 import ./workshop
+
+const furniture: List<Tile> = [:crate, :slot(:east), :chute(:east), :tray(:a), :tray(:b)]
 
 pub view Toolbox() {
   <div class="toolbox">
@@ -17,9 +19,7 @@ pub view Toolbox() {
           }
         </ToolButton>
       }
-      <ToolButton tool={:eraser}>
-        <span class="eraser"><Icon name={icons.eraser}/></span>
-      </ToolButton>
+      <Eraser/>
     </div>
     <div class="edits">
       <button
@@ -54,6 +54,29 @@ pub view Toolbox() {
   <p class="advice">{advice(workshop.tool)}</p>
 }
 
+pub view AuthorsToolbox() {
+  <div class="tools furniture" role="group" aria-label="Fixtures">
+    for index, tile in furniture key index {
+      <ToolButton tool={:furnish(tile)}>
+        <svg viewBox="-62 -50 124 100" aria-hidden="true"><TileArt tile={tile}/></svg>
+      </ToolButton>
+    }
+    <Eraser/>
+  </div>
+  <div class="tools crowded bolted" role="group" aria-label="Bolted pieces">
+    for part in every_part key part.title() {
+      <ToolButton tool={bolting(part)}><PartIcon part={part}/></ToolButton>
+    }
+  </div>
+  <p class="advice">{advice(workshop.tool)}</p>
+}
+
+view Eraser() {
+  <ToolButton tool={workshop.eraser}>
+    <span class="eraser"><Icon name={icons.eraser}/></span>
+  </ToolButton>
+}
+
 view ToolButton(tool: Tool, children: view()) {
   <button
     class="plain tool"
@@ -74,8 +97,18 @@ pub view PartIcon(part: Part) {
 }
 
 pub fn advice(tool: Tool) -> Text {
-  :lay(part) =
-    tool else return "Click or drag to take pieces up. A right click does that with any tool."
+  match tool {
+    :lay(part) => part_advice(part)
+    :eraser => "Click or drag to take pieces up. A right click does that with any tool."
+    :furnish(:floor) => "Click or drag to clear the order’s floor. Your own pieces stay."
+    :furnish(:crate) => "Click or drag to put down crates, which block letters."
+    :furnish(:slot(_) | :chute(_)) => "Click a square to move it there, and click again to turn it."
+    :furnish(:tray(tray)) => "Click a square to move tray {tray.label} there."
+    :furnish(:piece(piece)) => "Bolted down. {part_advice(piece.part)}"
+  }
+}
+
+fn part_advice(part: Part) -> Text {
   match part {
     :belt => "Drag across the floor to lay belts, and click a piece to turn it."
     :stamper(:reply) => "The reply stamper is a belt that turns questions into replies."

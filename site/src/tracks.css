@@ -1,5 +1,4 @@
 .tracks {
-  grid-area: tracks;
   padding: 0.45rem 0.7rem;
   border: 1px solid var(--edge);
   border-radius: 10px;

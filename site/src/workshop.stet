@@ -62,12 +62,17 @@ var drags = Map<Int, Stroke>()
 pub live can_edit = @docket?.is_received == false
 pub live puzzle = puzzle_of(@draft)
 pub live parts = every_part.filter(part => part == :belt or @draft.stock.has(part))
+pub live eraser: Tool = if @is_editing { :furnish(:floor) } else { :eraser }
 pub live fewest_pieces = @saved.value.fewest_pieces
 pub live can_undo = @edits.can_undo()
 pub live can_redo = @edits.can_redo()
 
 // The machine as it would be if every pointer were lifted now.
-pub live preview = after(@drags.values()).0
+pub live preview = if @is_editing {
+  furnished(@drags.values()).machine_of(@machine.pieces)
+} else {
+  after(@drags.values()).0
+}
 
 task warn_of_lost_work {
   run while @saved.is_unreadable
@@ -97,7 +102,8 @@ pub fn open(take id: Text) {
   if id == @open_id { return }
   @shelf[@open_id] = Shelved { machine: @machine, edits: @edits }
   @open_id = id
-  set_editing(false)
+  @is_editing = false
+  @tool = :lay(:belt)
   @saved.change(it => it.open_level = id)
   load_machine()
   if @shelf.swap_remove(id) is some(left) and left.machine == @machine { @edits = left.edits }
@@ -111,8 +117,10 @@ pub fn write_order() {
 }
 
 pub fn set_editing(is_on: Bool) {
+  if is_on == @is_editing { return }
   @is_editing = is_on
-  @tool = :lay(:belt)
+  @tool = if is_on { :furnish(:crate) } else { :lay(:belt) }
+  @drags.clear()
 }
 
 pub fn reword(wording: Wording) { change_docket(it => it.reword(wording)) }
@@ -164,6 +172,7 @@ pub fn end_drag(pointer: Int) {
 }
 
 pub fn apply(stroke: Stroke) {
+  if @is_editing { return revise(it => stroke.furnish(edit it)) }
   (changed, refusal) = after([stroke])
   if refusal is some(reason) { toasts.show(excuse(reason), duration: 3s) }
   commit(changed)
@@ -198,6 +207,12 @@ fn after(strokes: [Stroke]) -> (Machine, Refusal?) {
   var refusal: Refusal? = none
   for stroke in strokes { refusal = stroke.apply(edit changed) }
   (changed, refusal)
+}
+
+fn furnished(strokes: [Stroke]) -> Draft {
+  var changed = @draft
+  for stroke in strokes { stroke.furnish(edit changed) }
+  changed
 }
 
 fn commit(changed: Machine) {
