@@ -1,4 +1,5 @@
 // One of the player's own orders, written or received, with its machine and its scores.
+import bytes { Bytes }
 import json { Json }
 import ./draft { Draft }
 import ./flaws { puzzle_of }
@@ -7,7 +8,7 @@ import ./machine { Machine, Pieces }
 import ./wording { Wording }
 
 // An order as it's sent. The solution shows that it can be solved, and its size is the par.
-pub data Parcel { wording: Wording, draft: Draft, solution: Pieces }
+pub data Parcel is Bytes { wording: Wording, draft: Draft, solution: Pieces }
 
 pub type Docket {
   pub readonly wording: Wording,
