@@ -11,6 +11,7 @@ import ./handbook { Handbook }
 import ./levels
 import ./order_slip { OrderSlip }
 import ./postmark { Postmark }
+import ./sending { IncomingLink }
 import ./terms_form { TermsForm }
 import ./toolbox { AuthorsToolbox, Toolbox }
 import ./tracks { Tracks }
@@ -54,6 +55,7 @@ view Page() {
     </main>
     if @is_reading { <Handbook on.close={@is_reading = false}/> }
     if @is_listing { <YourOrders on.close={@is_listing = false}/> }
+    <IncomingLink/>
     <dialog.ConfirmDialog/>
     <toasts.ToastList/>
     <tooltips.Tooltips/>

@@ -4,6 +4,7 @@ import ./inquiry { Mailbag }
 import ./letter { Letter, describe }
 import ./postmark { Postmark }
 import ./room { Layout, Tray }
+import ./sending { LinkToSend }
 import ./wording_fields { WordingFields }
 import ./workshop
 
@@ -13,7 +14,7 @@ pub view OrderSlip() {
   <section id="order-slip" class="slip light" aria-label="The order">
     <p class="serial">
       if workshop.level_index is some(index) { "Order no. {index + 1}" } else {
-        "Written by you"
+        if workshop.can_edit { "Written by you" } else { "Sent to you" }
         <Postmark best={@sheet.best} par={@sheet.par}/>
       }
     </p>
@@ -42,6 +43,7 @@ pub view OrderSlip() {
         <p>{@sheet.wording.hint}</p>
       </details>
     }
+    if workshop.docket is some(docket) { <LinkToSend parcel={docket.parcel()}/> }
   </section>
 }
 

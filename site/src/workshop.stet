@@ -4,7 +4,7 @@ import storage
 import extra/undo
 import widgets/toasts
 import ./cabinet { Cabinet }
-import ./docket { Docket }
+import ./docket { Docket, Parcel }
 import ./draft { Draft }
 import ./flaws { puzzle_of }
 import ./grid { Square }
@@ -114,6 +114,11 @@ pub fn write_order() {
   @filed.change(it => it.add(id, written))
   open(id)
   set_editing(true)
+}
+
+pub fn receive(parcel: Parcel) {
+  new_id = page.uuid()
+  open(@filed.change(it => it.receive(new_id, parcel)))
 }
 
 pub fn set_editing(is_on: Bool) {

@@ -1,0 +1,89 @@
+import test_tabs { BrowserTab, css, open_tab }
+import ./early_bird
+import ./helpers { plain }
+import ./order { Wish }
+import ./player { figures, lay, own_orders, square, standing_on }
+
+with test_tabs
+
+// Copies the open order's link, and gives it without the site's name.
+fn sent_from(tab: BrowserTab) -> Text {
+  tab.click("Copy link")
+  shown = tab.value("Link")
+  expect tab.copied() == shown and shown.starts_with("http")
+  "/#{shown.cut_text("/#").1 else panic("the link has no fragment")}"
+}
+
+test "a link outlasts the machine, opens unsolved, and leads back to the player's work" {
+  title = "Früh & spät #1 <b>100%</b> ✉"
+  author = early_bird.open()
+  author.click("Reset the room")
+  author.reload()
+  author.click("Edit the order")
+  author.type("Title", title)
+  expect figures(author) == ["0", "3", "3"]
+  address = sent_from(author)
+
+  friend = open_tab(address, browser: "friend")
+  expect friend.texts(css(".slip h2")) == [title] and figures(friend) == ["0", "3", "–"]
+  friend.press_in(square("A1"), "enter")
+  friend.click("Order 2")
+  friend.visit(address)
+  expect own_orders(friend) == [title, "Sent to you · par 3"]
+  expect standing_on(friend, "A1") == "belt facing east"
+}
+
+test "a change takes the link away, and an earlier link leaves the changed order alone" {
+  tab = early_bird.open()
+  address = sent_from(tab)
+  tab.click("Edit the order")
+  tab.type("Tray A by tick", "1")
+  expect tab.is_disabled("Copy link") and not tab.is_visible("Link")
+  tab.visit(address)
+  expect tab.texts(css(".wanted i")) == ["by tick 2"] and figures(tab) == ["0", "3", "–"]
+  expect not tab.is_visible("Title")
+  player.open_own(tab, 1)
+  expect tab.texts(css(".wanted i")) == ["by tick 1"] and figures(tab) == ["3", "–", "–"]
+}
+
+test "a received order is passed on as it came, and can be copied but not edited" {
+  address = "/#{link.write(Parcel { ..early_bird.parcel(), solution: early_bird.five_belts() })}"
+  tab = open_tab(address)
+  expect sent_from(tab) == address and not tab.is_visible("Edit the order")
+  lay(tab, "B3", "right right right right")
+  player.start(tab)
+  expect figures(tab) == ["3", "5", "3"] and sent_from(tab) == address
+  tab.click("Reset the room")
+  expect figures(tab) == ["0", "5", "3"]
+  tab.click("Write an order")
+  expect figures(tab) == ["0", "–", "–"]
+  expect tab.is_disabled("Copy link") and tab.is_visible("Edit the order")
+}
+
+test "a reload doesn't bring back a received order that was deleted" {
+  tab = open_tab("/#{link.write(early_bird.parcel())}")
+  for control in ["Your orders", "Delete Early Bird", "Delete"] { tab.click(control) }
+  tab.reload()
+  expect own_orders(tab).is_empty()
+}
+
+test "a link that's cut off or forged is refused in words, and changes nothing" {
+  whole = link.write(early_bird.parcel())
+  var low_par = early_bird.parcel(), early = early_bird.parcel()
+  low_par.solution.swap_remove(19)
+  early.draft.mailbags[0].order.a = Wish { letter: plain, by_tick: 1 }
+  (text, words) = match each(0..4) {
+    0 => ("{whole[..whole.size / 2]}", "damaged")
+    1 => ("{whole}%ff%", "damaged")
+    2 => (link.write(low_par), "can be solved at its par")
+    else => (link.write(early), "can be solved at its par")
+  }
+
+  tab = early_bird.open()
+  before = ["logbook", "orders"].map(key => tab.stored(:local, key))
+  tab.visit("/#{text}")
+  expect tab.has_text(css("dialog"), words)
+  tab.click("OK")
+  expect ["logbook", "orders"].map(key => tab.stored(:local, key)) == before
+  expect figures(tab) == ["3", "3", "3"]
+}
