@@ -1,8 +1,14 @@
 import test_tabs { BrowserTab, css, open_tab }
+import ./draft { Draft }
 import ./early_bird
-import ./helpers { plain }
-import ./order { Wish }
+import ./grid { Direction, square_count }
+import ./helpers { at, plain }
+import ./inquiry { Mailbag }
+import ./levels
+import ./order { Order, Wish }
 import ./player { figures, lay, own_orders, square, standing_on }
+import ./room { Piece }
+import ./wording { Wording }
 
 with test_tabs
 
@@ -86,4 +92,29 @@ test "a link that's cut off or forged is refused in words, and changes nothing" 
   tab.click("OK")
   expect ["logbook", "orders"].map(key => tab.stored(:local, key)) == before
   expect figures(tab) == ["3", "3", "3"]
+}
+
+// It's at every limit, and its floor is all copiers, which fill the room with letters.
+fn largest() -> Parcel {
+  var draft = Draft.from_puzzle(levels.all[11].puzzle)
+  for square in 0..square_count {
+    draft.put(square, :piece(Piece { part: :copier, facing: Direction.all[square % 4] }))
+  }
+
+  draft.put(18, :slot(:east))
+  draft.put(44, :chute(:west))
+  draft.put(43, :piece(Piece { part: :belt, facing: :west }))
+  draft.put(35, :crate)
+  post = [3, 2, 1, 0].map(tick => at(tick, plain))
+  draft.mailbags = List.filled(2, Mailbag { post, order: Order {} })
+  wording = Wording { title: "📮".repeat(60), story: "📮".repeat(400), hint: "📮".repeat(400) }
+  Parcel { wording, draft, solution: Map() }
+}
+
+test "the largest order can be received, solved and passed on" {
+  address = "/#{link.write(largest())}"
+  tab = open_tab(address)
+  player.start(tab)
+  expect tab.count(css(".finding")) == 18 and figures(tab) == ["0", "0", "0"]
+  expect sent_from(tab) == address and address.size < 7000
 }

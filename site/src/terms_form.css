@@ -33,7 +33,8 @@ select { width: 100%; min-width: 0; }
   grid-template-columns: repeat(auto-fill, minmax(14rem, 1fr));
   gap: 0.3rem 1.2rem;
 }
-.stock label { display: grid; grid-template-columns: auto 1fr 4.2rem; align-items: center; margin: 0; }
+.stock label { display: flex; align-items: center; gap: 0.4rem; margin: 0; }
+.stock select { flex: none; width: 4.6rem; margin-inline-start: auto; }
 
 /* On a phone the tick goes below its letter, whose name would otherwise be cut short. */
 @media (width < 32rem) {
