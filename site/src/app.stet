@@ -34,7 +34,12 @@ view Page() {
       <LevelTabs/>
       <div class="own-orders">
         <button on.click={@is_listing = true}><Icon name={icons.archive}/>"Your orders"</button>
-        <button on.click={workshop.write_order(); Window.focus("Title")}>
+        <button
+          on.click={
+            workshop.write_order()
+            Window.focus("Title")
+          }
+        >
           <Icon name={icons.pen_line}/>"Write an order"
         </button>
       </div>

@@ -30,11 +30,12 @@ const for_editing: List<Command<Action>> = [
   picking(:furnish(:floor), "e"),
 ]
 
-pub live commands = always_there + if workshop.is_editing {
-  for_editing + numbered(every_part.map(bolting))
-} else {
-  for_playing + numbered(workshop.parts.map(part => Tool.lay(part)))
-}
+pub live commands = always_there
+  + if workshop.is_editing {
+    for_editing + numbered(every_part.map(bolting))
+  } else {
+    for_playing + numbered(workshop.parts.map(part => Tool.lay(part)))
+  }
 
 fn numbered(tools: [Tool]) -> List<Command<Action>> {
   List.filled_by(tools.size, index => picking(tools[index], "{index + 1}"))

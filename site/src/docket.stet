@@ -43,6 +43,7 @@ pub fn solves(draft: Draft, pieces: Pieces) -> Bool {
 }
 
 pub fn Docket.written(wording: Wording, draft: Draft) -> Docket {
+  claim result.wording == wording and result.draft == draft
   claim result.pieces.is_empty() and result.par() is none and result.best() is none
 
   Docket { wording, draft, is_received: false }
@@ -112,6 +113,9 @@ pub fn Docket.revise(edit self, draft: Draft) {
     @par() is none and @best() is none
   }
 
+  // The machine loses just what `Machine.rebuilt` leaves out.
+  claim draft == old @draft or @pieces == draft.machine_of(old @pieces).pieces
+
   if draft == @draft { return }
   @draft = draft
   @pieces = @machine().pieces
@@ -125,6 +129,8 @@ pub fn Docket.credit(edit self, pieces: Pieces) {
   } else {
     identical(self, old self)
   }
+
+  claim @wording == old @wording and @draft == old @draft and @pieces == old @pieces
 
   if not solves(@draft, pieces) { return }
   if @best() is some(count) and count <= pieces.size { return }

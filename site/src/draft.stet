@@ -3,7 +3,7 @@ import json { Json }
 import ./grid { Square, square_count }
 import ./history { closing_tick }
 import ./inquiry { Mailbag }
-import ./letter { Stamp }
+import ./letter { Stamp, could_emerge }
 import ./machine { Machine, Pieces }
 import ./puzzle { Puzzle }
 import ./room { Layout, Part, Tile, Tray, every_part }
@@ -17,12 +17,13 @@ pub data Draft is Json {
   layout: Layout,
   stock: List<Part> = [],
   // These have been switched on. Others may exist too, for as long as they're needed.
-  chosen_stamps: Set<Stamp> = Set(),
+  chosen_stamps: List<Stamp> = [],
   // Their letters are in the order that they were entered.
   mailbags: List<Mailbag>,
 }
   where has_no_twins(layout)
     and every_part.all(part => stock.count(other => other == part) <= max_stock)
+    and chosen_stamps.size <= Stamp.all.size
     and 1 <= mailbags.size <= max_mailbags
     and mailbags.all(is_within_limits)
 
@@ -48,7 +49,7 @@ pub fn Draft.from_puzzle(puzzle: Puzzle) -> Draft {
   Draft {
     layout: puzzle.fixtures.tiles,
     stock: puzzle.stock,
-    chosen_stamps: Set.of(puzzle.stamps),
+    chosen_stamps: puzzle.stamps,
     mailbags: puzzle.mailbags,
   }
 }
@@ -74,7 +75,8 @@ pub fn Draft.set_stock(edit self, part: Part, count: Int) {
 }
 
 pub fn Draft.switch_stamp(edit self, stamp: Stamp, is_on: Bool) {
-  if is_on { @chosen_stamps.add(stamp) } else { @chosen_stamps.swap_remove(stamp) }
+  @chosen_stamps =
+    Stamp.all.filter(other => if other == stamp { is_on } else { @chosen_stamps.has(other) })
 }
 
 // Whether it's on any post, or its stamper is stocked or bolted.
@@ -85,10 +87,30 @@ pub fn Draft.needs(self, stamp: Stamp) -> Bool {
 }
 
 pub fn Draft.has_stamp(self, stamp: Stamp) -> Bool { @chosen_stamps.has(stamp) or @needs(stamp) }
-pub fn Draft.stamps(self) -> List<Stamp> { Stamp.all.filter(stamp => @has_stamp(stamp)) }
+
+pub fn Draft.stamps(self) -> List<Stamp> {
+  // Whatever the author switches off, no stamp that could reach the chute is left out.
+  claim every mailbag in @mailbags {
+    every post in mailbag.post { could_emerge(post.letter, result) }
+  }
+
+  claim every part in @stock {
+    if part is :stamper(stamp) { result.has(stamp) }
+  }
+
+  claim every tile in @layout {
+    if tile is :piece(piece) and piece.part is :stamper(stamp) { result.has(stamp) }
+  }
+
+  Stamp.all.filter(stamp => @has_stamp(stamp))
+}
 
 // The mailbags, with their letters in the order that they come.
 pub fn Draft.sorted_mailbags(self) -> List<Mailbag> {
+  claim result.size == @mailbags.size and every index, mailbag in @mailbags {
+    result[index].order == mailbag.order and is_permutation(result[index].post, mailbag.post)
+  }
+
   @mailbags.map(mailbag => Mailbag { ..mailbag, post: mailbag.post.sorted_by(post => post.tick) })
 }
 

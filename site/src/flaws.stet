@@ -1,7 +1,6 @@
 // What keeps a draft from being started, and the puzzle that it makes once nothing does.
 import ./draft { Draft }
 import ./grid { Square }
-import ./history { closing_tick }
 import ./inquiry { Mailbag }
 import ./letter { Stamp }
 import ./puzzle { Puzzle }
@@ -39,9 +38,13 @@ fn is_open_chute(layout: Layout, square: Square) -> Bool {
 }
 
 fn mailbag_flaws(draft: Draft, mailbag: Mailbag) -> List<MailbagFlaw> {
+  claim result.is_empty() == is_sound(draft, mailbag)
+
   var flaws = List<MailbagFlaw>()
-  for tick in 0..=closing_tick {
-    if mailbag.post.count(post => post.tick == tick) > 1 { flaws.push(:shared_tick(tick)) }
+  for index, post in mailbag.post {
+    flaw = MailbagFlaw.shared_tick(post.tick)
+    is_shared = mailbag.post[..index].any(earlier => earlier.tick == post.tick)
+    if is_shared and not flaws.has(flaw) { flaws.push(flaw) }
   }
 
   for tray in Tray.all {
@@ -75,6 +78,14 @@ spec fn is_sound(draft: Draft, mailbag: Mailbag) -> Bool {
 
 pub fn puzzle_of(draft: Draft) -> Puzzle? {
   claim (result is not none) == is_finished(draft)
+
+  // What's judged is what was written.
+  claim if result is some(puzzle) {
+    puzzle.fixtures.tiles == draft.layout
+      and puzzle.stock == draft.stock
+      and puzzle.mailbags == draft.sorted_mailbags()
+      and every stamp: Stamp { puzzle.stamps.has(stamp) == draft.has_stamp(stamp) }
+  }
 
   if not flaws_of(draft).is_empty() { return none }
   Puzzle {

@@ -11,6 +11,8 @@ pub const red = Letter { is_red: true }
 pub fn room_with(top: Str) -> Room { plan.room_of(padded(top)) }
 pub fn layout_with(top: Str) -> Layout { plan.tiles_of(padded(top)) }
 
-fn padded(top: Str) -> Text { top + " ..".repeat(grid.square_count - top.words().list().size) }
+fn padded(top: Str) -> Text {
+  top + " ..".repeat(grid.square_count - top.words().list().size)
+}
 
 pub fn at(tick: Int, letter: Letter) -> Post { Post { tick, letter } }

@@ -3,7 +3,8 @@ import bytes
 import codec
 import crc
 import ./docket { Parcel, solves }
-import ./flaws { flaws_of }
+import ./flaws { flaws_of, puzzle_of }
+import ./machine { Machine }
 
 pub table Refusal | reason: Str {
   damaged         | "It’s damaged, or part of it is missing. Ask for it to be sent again."
@@ -13,10 +14,32 @@ pub table Refusal | reason: Str {
 
 const checksum_size = 4
 
-pub fn write(parcel: Parcel) -> Text { sealed(bytes.encode(parcel)) }
+spec fn holds(text: Str, parcel: Parcel) -> Bool {
+  unsealed(text) is some(contents) and bytes.spells(contents, parcel)
+}
+
+pub fn write(parcel: Parcel) -> Text {
+  claim holds(result, parcel)
+
+  sealed(bytes.encode(parcel))
+}
 
 pub fn read(text: Str) -> Parcel fails Refusal {
   claim if succeeds { solves(result.draft, result.solution) }
+
+  // Whoever opens it can build a machine that solves it with just as many pieces as its par.
+  claim if succeeds {
+    puzzle_of(result.draft) is some(puzzle) and any machine: Machine {
+      puzzle.owns(machine)
+        and puzzle.verdict_on(machine) == :solved
+        and machine.pieces.size == result.solution.size
+    }
+  }
+
+  // A link opens as exactly the order that was sent.
+  claim every sent: Parcel {
+    if holds(text, sent) and succeeds { result == sent }
+  }
 
   contents = unsealed(text) else fail Refusal.damaged
   parcel = bytes.try_decode<Parcel>(contents) else fail Refusal.beyond_limits
@@ -38,9 +61,4 @@ fn unsealed(text: Str) -> List<u8>? {
   checksum = try all.be32(0)
   contents = all[checksum_size..]
   if checksum == crc.crc32(0, contents) { contents } else { none }
-}
-
-pub proof fn opens_as_sent(parcel: Parcel) {
-  require solves(parcel.draft, parcel.solution)
-  claim read(write(parcel)) == parcel
 }

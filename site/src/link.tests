@@ -1,5 +1,4 @@
 import bytes { Bytes }
-import ./draft { Draft }
 import ./early_bird
 import ./helpers { at, plain }
 import ./inquiry { Mailbag }

@@ -13,7 +13,9 @@ pub view OrderSlip() {
 
   <section id="order-slip" class="slip light" aria-label="The order">
     <p class="serial">
-      if workshop.level_index is some(index) { "Order no. {index + 1}" } else {
+      if workshop.level_index is some(index) {
+        "Order no. {index + 1}"
+      } else {
         if workshop.can_edit { "Written by you" } else { "Sent to you" }
         <Postmark best={@sheet.best} par={@sheet.par}/>
       }
@@ -49,8 +51,20 @@ pub view OrderSlip() {
 
 view ModeSwitch() {
   <div class="segmented" role="group" aria-label="Editing or playing">
-    <button aria-label="Edit the order" aria-pressed={workshop.is_editing} on.click={workshop.set_editing(true)}>"Edit"</button>
-    <button aria-label="Play the order" aria-pressed={not workshop.is_editing} on.click={workshop.set_editing(false)}>"Play"</button>
+    <button
+      aria-label="Edit the order"
+      aria-pressed={workshop.is_editing}
+      on.click={workshop.set_editing(true)}
+    >
+      "Edit"
+    </button>
+    <button
+      aria-label="Play the order"
+      aria-pressed={not workshop.is_editing}
+      on.click={workshop.set_editing(false)}
+    >
+      "Play"
+    </button>
   </div>
 }
 
