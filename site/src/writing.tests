@@ -137,3 +137,10 @@ test "the busiest order can be edited by touch, on a phone" {
   tab.tap("Your orders")
   expect not tab.overflows_horizontally(css("dialog"))
 }
+
+test "random clicks and keys never break the editor" {
+  set_time_limit(3m)
+  tab = early_bird.open()
+  tab.click("Edit the order")
+  tab.run_random_steps(100)
+}
