@@ -46,12 +46,20 @@ pub fn Cabinet.add(edit self, id: Str, docket: Docket) {
 // Gives the id that the order is under. That's `new_id`, unless it has been received before.
 pub fn Cabinet.receive(edit self, new_id: Str, parcel: Parcel) -> Text {
   require not @dockets.has(new_id)
-  claim @dockets.get(result) is some(docket) and came_from(docket, parcel)
+  claim @dockets.get(result) is some(docket)
+    and docket.is_received
+    and (docket.wording, docket.draft) == (parcel.wording, parcel.draft)
+    and docket.par() == parcel.solution.size
   claim every id, docket in old @dockets { @dockets.get(id) == docket }
   claim if any _, docket in old @dockets { came_from(docket, parcel) } {
     identical(self, old self)
   } else {
     @dockets.get(result) == Docket.received(parcel)
+  }
+
+  // Opening the same link twice never makes two orders.
+  claim if any _, docket in old @dockets { docket.is_received and docket.parcel() == parcel } {
+    identical(self, old self)
   }
 
   for id, docket in @dockets {

@@ -62,8 +62,15 @@ fn mailbag_flaws(draft: Draft, mailbag: Mailbag) -> List<MailbagFlaw> {
 
 spec fn is_finished(draft: Draft) -> Bool {
   (any square: Square { draft.layout[square] is :slot(_) })
-    and (any square: Square { is_open_chute(draft.layout, square) })
+    and (any square: Square { is_way_out(draft.layout, square) })
     and every mailbag in draft.mailbags { is_sound(draft, mailbag) }
+}
+
+// There's a chute on this square, and it doesn't face a wall, a crate or the slot.
+spec fn is_way_out(layout: Layout, square: Square) -> Bool {
+  :chute(facing) = layout[square] else return false
+  ahead = grid.neighbor(square, facing) else return false
+  layout[ahead] is not :crate | :slot(_) | :chute(_)
 }
 
 spec fn is_sound(draft: Draft, mailbag: Mailbag) -> Bool {
