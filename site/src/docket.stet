@@ -5,6 +5,7 @@ import ./draft { Draft }
 import ./flaws { puzzle_of }
 import ./logbook { readable_pieces }
 import ./machine { Machine, Pieces }
+import ./touches { are_finishing_touches, is_touched_up }
 import ./wording { Wording }
 
 // An order as it's sent. The solution shows that it can be solved, and its size is the par.
@@ -109,17 +110,29 @@ pub fn Docket.revise(edit self, draft: Draft) {
   claim @draft == draft and @wording == old @wording
   claim if draft == old @draft {
     identical(self, old self)
+  } else if old @solution is some(pieces)
+      and are_finishing_touches(old @draft, draft, pieces)
+      and solves(draft, pieces) {
+    @parcel() == Parcel { wording: @wording, draft, solution: pieces }
+      and @par() == old @par()
+      and @best() == old @best()
   } else {
     @par() is none and @best() is none
   }
+
+  // No change makes a par higher or lower, or gives one to an order that had none.
+  claim @par() is none or @par() == old @par()
 
   // The machine loses just what `Machine.rebuilt` leaves out.
   claim draft == old @draft or @pieces == draft.machine_of(old @pieces).pieces
 
   if draft == @draft { return }
+
+  // Even a finishing touch can defeat a machine, as when a crate holds up a letter.
+  keeps_par = @solution is some(pieces) and is_touched_up(@draft, draft) and solves(draft, pieces)
   @draft = draft
   @pieces = @machine().pieces
-  @solution = none
+  if not keeps_par { @solution = none }
 }
 
 // Scores these pieces, if they solve the order.

@@ -1,4 +1,6 @@
 import ./early_bird { five_belts, three_belts }
+import ./helpers { at, layout_with, plain, red }
+import ./order { Order, Wish }
 import ./room { Piece }
 
 test "par is the fewest pieces that have solved it, and outlasts the machine and the title" {
@@ -15,11 +17,11 @@ test "par is the fewest pieces that have solved it, and outlasts the machine and
   expect docket.best() == 3 and docket.parcel()?.solution == three_belts()
 }
 
-test "each kind of change withdraws the par, even one that the machine would still solve" {
+test "any change but a finishing touch withdraws the par, even if the machine would still do" {
   var docket = early_bird.solved(), draft = early_bird.draft()
   match each(0..4) {
-    0 => draft.put(0, :crate)
-    1 => draft.set_stock(:copier, 1)
+    0 => draft.put(0, :tray(:b))
+    1 => draft.put(0, :piece(Piece { part: :belt, facing: :east }))
     2 => draft.switch_stamp(:blue, true)
     else => draft.mailbags[0].post[0].tick = 4
   }
@@ -27,6 +29,72 @@ test "each kind of change withdraws the par, even one that the machine would sti
   docket.revise(draft)
   docket.revise(early_bird.draft())
   expect docket.best() is none and docket.parcel() is none and docket.pieces == three_belts()
+}
+
+test "a finishing touch keeps the par and its machine, whatever machine is in the room" {
+  var docket = early_bird.solved(), draft = early_bird.draft()
+  docket.keep(each(Pieces(), three_belts(), five_belts()))
+  match each(0..4) {
+    0 => draft.put(11, :crate)
+    1 => draft.set_stock(:copier, 1)
+    2 => draft.set_stock(:stamper(:red), 1)
+    else => draft.mailbags[0].order.a = Wish { letter: plain, by_tick: 3 }
+  }
+
+  docket.revise(draft)
+  expect docket.best() == 3 and docket.parcel() == Parcel { ..early_bird.parcel(), draft }
+}
+
+// The order as its author has it, once they've solved it with these of the three belts.
+fn solved_with(draft: Draft, squares: [Int]) -> Docket {
+  var docket = Docket.written(Wording { title: "Touchy" }, draft), pieces = three_belts()
+  pieces.retain((square, _) => squares.has(square))
+  docket.credit(pieces)
+  expect docket.par() == squares.size
+  docket
+}
+
+test "a crate that blocks the chute withdraws the par, though the machine had no piece there" {
+  var draft = early_bird.draft()
+  draft.mailbags[0].order = Order {}
+  var docket = solved_with(draft, [])
+  draft.put(22, :crate)
+  docket.revise(draft)
+  expect docket.par() is none
+}
+
+test "putting down or clearing a crate withdraws the par, if that changes what's delivered" {
+  // The red letter is dropped on B2. With a crate there, it stays and holds up the plain one.
+  var draft = early_bird.draft()
+  draft.put(19, :piece(Piece { part: :flap(:red), facing: :north }))
+  draft.mailbags[0].post.push(at(0, red))
+  has_crate = each(false, true)
+  if has_crate {
+    draft.put(10, :crate)
+    draft.mailbags[0].order = Order {}
+  }
+
+  var docket = solved_with(draft, [20, 22])
+  draft.put(10, if has_crate { :floor } else { :crate })
+  docket.revise(draft)
+  expect docket.par() is none
+}
+
+test "a first stamper withdraws the par, if its stamp lets a history fit that fails the order" {
+  // A red letter that emerges goes round and back in.
+  var draft = early_bird.draft()
+  draft.layout = layout_with("""
+    .. .. .. .. .. .. .. .. ..
+    .. .. .. -v -< .. .. .. ..
+    P> .. .. C> r^ TA
+    """)
+  var docket = solved_with(draft, [19, 20])
+  draft.set_stock(:stamper(:blue), 1)
+  docket.revise(draft)
+  expect docket.par() == 2
+  draft.set_stock(:stamper(:red), 1)
+  docket.revise(draft)
+  expect docket.par() is none
 }
 
 test "setting something to what it already is isn't a change" {

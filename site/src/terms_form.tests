@@ -82,7 +82,7 @@ test "a change during a start, in this tab or another, leaves no verdict and no 
   tab = editing()
   starter = if each(false, true) { open_tab("/") } else { tab }
   starter.click("Start the machine")
-  tab.type("Tray A by tick", "9")
+  tab.type("Letter 1 at tick", "4")
   wait(2s)
   expect verdict(starter)[0] == "What will come out?" and figures(starter) == ["3", "–", "–"]
 }

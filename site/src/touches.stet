@@ -1,9 +1,10 @@
 // The changes with which an author dresses an order, and which needn't cost it its par.
 import ./draft { Draft }
-import ./grid { square_count }
+import ./grid { Square, square_count }
 import ./inquiry { Mailbag }
+import ./machine { Pieces }
 import ./order { Wish }
-import ./room { Tile, Tray, every_part }
+import ./room { Part, Tile, Tray, every_part }
 
 // Whether all that differs is more stock, crates put down or cleared, and later deadlines. Whether
 // a machine still solves the order is another matter.
@@ -34,4 +35,30 @@ table is_no_sooner(before: Wish?, after: Wish?) -> Bool {
   none      | none      => true
   some(was) | some(now) => was.letter == now.letter and was.by_tick <= now.by_tick
   _         | _         => false
+}
+
+// The rule in README.md's words, for the claims. `solution` is the machine that made the par.
+pub spec fn are_finishing_touches(before: Draft, after: Draft, solution: Pieces) -> Bool {
+  (every part: Part {
+    after.stock.count(other => other == part) >= before.stock.count(other => other == part)
+  })
+    and (every square: Square {
+      match (before.layout[square], after.layout[square]) {
+        (:floor, :crate) => not solution.has(square)
+        (:crate, :floor) => true
+        (was, now) => was == now
+      }
+    })
+    and after.chosen_stamps == before.chosen_stamps
+    and after.mailbags.size == before.mailbags.size
+    and every index, mailbag in before.mailbags {
+      after.mailbags[index].post == mailbag.post
+        and is_same_or_later(mailbag.order.a, after.mailbags[index].order.a)
+        and is_same_or_later(mailbag.order.b, after.mailbags[index].order.b)
+    }
+}
+
+spec fn is_same_or_later(before: Wish?, after: Wish?) -> Bool {
+  was = before else return after is none
+  after is some(now) and now.letter == was.letter and now.by_tick >= was.by_tick
 }
