@@ -49,3 +49,11 @@ pub fn open_own(tab: BrowserTab, number: Int) {
   tab.click("Your orders")
   tab.click(css(".your-orders li:nth-child({number}) .entry"))
 }
+
+// Copies the open order's link, and gives it without the site's name.
+pub fn sent_from(tab: BrowserTab) -> Text {
+  tab.click("Copy link")
+  shown = tab.value("Link")
+  expect tab.copied() == shown and shown.starts_with("http")
+  "/#{shown.cut_text("/#").1 else panic("the link has no fragment")}"
+}

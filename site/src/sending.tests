@@ -1,4 +1,4 @@
-import test_tabs { BrowserTab, css, open_tab }
+import test_tabs { css, open_tab }
 import ./draft { Draft }
 import ./early_bird
 import ./grid { Direction, square_count }
@@ -6,19 +6,11 @@ import ./helpers { at, plain }
 import ./inquiry { Mailbag }
 import ./levels
 import ./order { Order, Wish }
-import ./player { figures, lay, own_orders, square, standing_on }
+import ./player { figures, lay, own_orders, sent_from, square, standing_on }
 import ./room { Piece }
 import ./wording { Wording }
 
 with test_tabs
-
-// Copies the open order's link, and gives it without the site's name.
-fn sent_from(tab: BrowserTab) -> Text {
-  tab.click("Copy link")
-  shown = tab.value("Link")
-  expect tab.copied() == shown and shown.starts_with("http")
-  "/#{shown.cut_text("/#").1 else panic("the link has no fragment")}"
-}
 
 test "a link outlasts the machine, opens unsolved, and leads back to the player's work" {
   title = "Früh & spät #1 <b>100%</b> ✉"

@@ -1,0 +1,168 @@
+// Whole sessions of dressing an order that has been solved.
+import test_tabs { BrowserTab, css, open_blank_tab, open_tab, wait }
+import ./cabinet { Cabinet }
+import ./docket { Docket }
+import ./early_bird
+import ./player { figures, lay, own_orders, sent_from, square, standing_on, verdict }
+
+with test_tabs
+
+const three_belts = "right right right right"
+const five_belts = "up right right down right right"
+
+// The author is editing Early Bird, which has a par of 3 and no pieces laid.
+fn taken_apart() -> BrowserTab {
+  tab = early_bird.open()
+  tab.click("Reset the room")
+  tab.reload()
+  tab.click("Edit the order")
+  tab
+}
+
+fn build(tab: BrowserTab, arrows: Str) {
+  tab.click("Play the order")
+  lay(tab, "B3", arrows)
+  tab.click("Edit the order")
+}
+
+// Checks the par, the best score, the solved mark and the link, which come and go together.
+fn expect_par(tab: BrowserTab, par: Int?) {
+  shown = if par is some(count) { "{count}" } else { "–" }
+  expect figures(tab)[1..] == [shown, shown]
+  expect tab.count(css(".slip .postmark")) == Int(par is not none)
+  expect tab.is_disabled("Copy link") == (par is none)
+}
+
+fn crates(tab: BrowserTab) -> Int { tab.count(css(".frame .crate")) }
+
+test "more stock keeps the par, and is in the link" {
+  tab = taken_apart()
+  tab.type("Copiers", "2")
+  tab.type("Red stampers", "1")
+  expect_par(tab, 3)
+
+  friend = open_tab(sent_from(tab), browser: "friend")
+  expect figures(friend) == ["0", "3", "–"]
+  expect friend.texts(css(".tool .name")) == ["Belt", "Red stamper", "Copier", "Eraser"]
+  expect friend.texts(css(".spare")) == ["1", "2"]
+}
+
+test "crates keep the par, and links from before and after them open as two orders" {
+  tab = taken_apart()
+  earlier = sent_from(tab)
+  player.drag_along(tab, "A5 I5")
+  expect_par(tab, 3)
+  tab.reload()
+  expect_par(tab, 3)
+  tab.click("Edit the order")
+  tab.press_in(square("A5"), "delete")
+  expect_par(tab, 3)
+
+  friend = open_tab(sent_from(tab), browser: "friend")
+  expect crates(friend) == 8
+  friend.visit(earlier)
+  expect crates(friend) == 0
+  expect own_orders(friend)
+    == ["Early Bird", "Sent to you · par 3", "Early Bird", "Sent to you · par 3"]
+}
+
+test "a later deadline keeps the par, but doesn't bring back one that a sooner one took" {
+  tab = taken_apart()
+  for (tick, par) in [("6", some(3)), ("4", none), ("6", none)] {
+    tab.type("Tray A by tick", tick)
+    expect_par(tab, par)
+  }
+}
+
+test "a crate may cover the machine in the room, but not the one that made the par" {
+  tab = taken_apart()
+  build(tab, five_belts)
+  tab.press_in(square("C2"), "enter")
+  expect standing_on(tab, "C2") == "crate" and figures(tab)[0] == "4"
+  expect_par(tab, 3)
+  tab.press_in(square("C3"), "enter")
+  expect_par(tab, none)
+  tab.press_in(square("C3"), "delete")
+  expect standing_on(tab, "C3") == "bare floor"
+  expect_par(tab, none)
+}
+
+test "less stock or a bolted belt still withdraws the par" {
+  tab = taken_apart()
+  if each(true, false) {
+    for count in ["2", "1"] { tab.type("Copiers", count) }
+  } else {
+    tab.click("Bolted belt")
+    tab.press_in(square("I1"), "enter")
+  }
+
+  expect_par(tab, none)
+}
+
+test "a crate clears the verdict and stops the playback, and the par can still be beaten" {
+  var orders = Cabinet()
+  orders.add("afresh", Docket.written(early_bird.parcel().wording, early_bird.draft()))
+  tab = open_tab("/")
+  tab.store(:local, "orders", cabinet.to_text(orders))
+  player.open_own(tab, 1)
+  build(tab, five_belts)
+  player.start(tab)
+  expect tab.is_visible("Pause")
+  tab.press_in(square("I1"), "enter")
+  expect verdict(tab)[0] == "What will come out?" and not tab.is_visible("Pause")
+  expect figures(tab) == ["5", "5", "5"]
+
+  for control in ["Play the order", "Reset the room"] { tab.click(control) }
+  build(tab, three_belts)
+  player.start(tab)
+  expect_par(tab, 3)
+}
+
+test "two tabs can each add a touch, which ends the other's start and keeps the par" {
+  first = taken_apart()
+  second = open_tab("/")
+  second.click("Edit the order")
+  second.click("Start the machine")
+  first.type("Tray A by tick", "9")
+  wait(2s)
+  expect verdict(second)[0] == "What will come out?"
+  second.type("Copiers", "1")
+  for tab in [first, second] {
+    expect tab.value("Tray A by tick") == "9" and tab.value("Copiers") == "1"
+    expect_par(tab, 3)
+  }
+}
+
+test "an order that was saved before there were finishing touches keeps its par through one" {
+  floors = `"floor",`.repeat(18)
+  letter = `"letter":{"is_reply":false,"is_red":false,"is_blue":false}`
+  belt = `{"part":"belt","facing":"east"}`
+  tab = open_blank_tab()
+  tab.store(
+    :local,
+    "orders",
+    `["early-bird",{"wording":{"title":"Early Bird","story":"","hint":""},"draft":{"layout":[`
+      + floors
+      + `{"slot":"east"},"floor","floor",{"chute":"east"},"floor",{"tray":"a"},`
+      + floors
+      + `"floor","floor","floor"],"stock":[],"chosen_stamps":[],`
+      + `"mailbags":[{"post":[{"tick":5,`
+      + letter
+      + `}],"order":{"a":{`
+      + letter
+      + `,"by_tick":2}}}]},"is_received":false,"pieces":[],`
+      + `"solution":[[19,`
+      + belt
+      + `],[20,`
+      + belt
+      + `],[22,`
+      + belt
+      + `]]}]`,
+  )
+  tab.visit("/")
+  player.open_own(tab, 1)
+  tab.click("Edit the order")
+  lay(tab, "A1", "right")
+  expect crates(tab) == 2
+  expect_par(tab, 3)
+}
