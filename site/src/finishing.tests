@@ -87,6 +87,17 @@ test "a crate may cover the machine in the room, but not the one that made the p
   expect_par(tab, none)
 }
 
+test "the author is told why a crate cost the par, and only then" {
+  notice = "The par is withdrawn, since the machine that made it no longer solves the order."
+  tab = taken_apart()
+  tab.press_in(square("I1"), "enter")
+  expect not tab.is_visible(notice)
+  is_gone_already = each(false, true)
+  if is_gone_already { tab.click("Blue") }
+  tab.press_in(square("C3"), "enter")
+  expect tab.is_visible(notice) == not is_gone_already
+}
+
 test "less stock or a bolted belt still withdraws the par" {
   tab = taken_apart()
   if each(true, false) {

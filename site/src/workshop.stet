@@ -15,6 +15,7 @@ import ./playback
 import ./room { every_part }
 import ./sheet { Sheet }
 import ./stroke { Stroke, Tool }
+import ./touches { is_touched_up }
 import ./wording { Wording }
 
 // An order as the player left it. Its edits can be undone only from that very machine, or else they
@@ -135,6 +136,7 @@ pub fn revise(make_change: fn(edit Draft)) {
   make_change(edit changed)
   if changed == @draft { return }
   playback.stop()
+  should_keep_par = @sheet.par is not none and is_touched_up(@draft, changed)
   refitted = changed.machine_of(@machine.pieces)
 
   // If the change was a slip and is put right, Undo can bring back the pieces that it took.
@@ -142,6 +144,11 @@ pub fn revise(make_change: fn(edit Draft)) {
   @draft = changed
   @machine = refitted
   change_docket(it => it.revise(changed))
+
+  // The author can't see that machine, and wouldn't otherwise know what had gone wrong.
+  if should_keep_par and @sheet.par is none {
+    toasts.show("The par is withdrawn, since the machine that made it no longer solves the order.")
+  }
 }
 
 pub fn delete_order(id: Str) {
