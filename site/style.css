@@ -89,7 +89,7 @@ h1 em { color: var(--time); }
   padding: 0;
 }
 .bench { grid-area: bench; }
-.below-bench { grid-area: tracks; }
+.below-bench { grid-area: tracks; display: flex; flex-direction: column; gap: 0.7rem; }
 .inquest { grid-area: inquest; display: flex; flex-direction: column; gap: 0.7rem; }
 
 @media (width < 72rem) {
@@ -103,13 +103,14 @@ h1 em { color: var(--time); }
   }
 }
 
-/* On a phone, the room, its button, the verdict and the tracks stay together. */
+/* On a phone, the room, its button, the verdict and the tracks stay together. An author's form
+   has no area of its own, so it comes last. */
 @media (width < 52rem) {
   .office { max-width: 42rem; padding-inline: 0.5rem; }
   .office > header { column-gap: 0.3rem; }
   h1 { font-size: 1.4rem; }
   .office .desk { grid-template: "order" "bench" "start" "verdict" "tracks" "findings" / minmax(0, 1fr); }
-  .inquest { display: contents; }
+  .inquest, .below-bench { display: contents; }
 }
 
 @media (prefers-reduced-motion: reduce) {

@@ -53,8 +53,8 @@ view Page() {
         </div>
         <div class="inquest"><StartButton/><VerdictCard/><Findings/></div>
         <div class="below-bench">
-          if workshop.is_editing { <TermsForm/> }
           <Tracks/>
+          if workshop.is_editing { <TermsForm/> }
         </div>
       </tabs.Panel>
     </main>

@@ -1,7 +1,6 @@
 .terms {
   display: grid;
   gap: 0.8rem;
-  margin-bottom: 0.7rem;
   padding: 0.7rem;
   border: 1px solid var(--edge);
   border-radius: 10px;

@@ -97,3 +97,20 @@ test "two tabs that each edit an order keep each other's work" {
   expect own_orders(first)
     == ["First", "Written by you · par 3 · your best 3", "Second", "Written by you"]
 }
+
+test "the form never comes between the room and its tracks or its tries" {
+  tab = editing()
+  tab.click("Add a mailbag")
+  player.start(tab)
+  for width in [1366, 1000, 390] {
+    tab.resize(width, 768)
+    form = tab.bounding_box(css(".terms"))
+    room = tab.bounding_box(css(".frame"))
+    for shown in [".tracks", ".findings"] {
+      box = tab.bounding_box(css(shown))
+      expect box.y + box.height <= form.y or (box.x >= form.x + form.width and box.y < form.y)
+    }
+
+    expect room.y + room.height <= form.y and not tab.overflows_horizontally(css("html"))
+  }
+}

@@ -1,4 +1,5 @@
 .tracks {
+  grid-area: tracks;
   padding: 0.45rem 0.7rem;
   border: 1px solid var(--edge);
   border-radius: 10px;
