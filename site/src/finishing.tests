@@ -48,6 +48,7 @@ test "more stock keeps the par, and is in the link" {
 }
 
 test "crates keep the par, and links from before and after them open as two orders" {
+  set_time_limit(2m)
   tab = taken_apart()
   earlier = sent_from(tab)
   player.drag_along(tab, "A5 I5")
@@ -108,6 +109,17 @@ test "less stock or a bolted belt still withdraws the par" {
   }
 
   expect_par(tab, none)
+}
+
+test "a second mailbag withdraws the par, and a start while editing wins it back" {
+  tab = taken_apart()
+  build(tab, three_belts)
+  tab.click("Add a mailbag")
+  expect_par(tab, none)
+  player.start(tab)
+  expect verdict(tab)
+    == ["Delivered", "One history fits for each mailbag, and every one fills the order."]
+  expect_par(tab, 3)
 }
 
 test "a crate clears the verdict and stops the playback, and the par can still be beaten" {

@@ -5,6 +5,7 @@ import ./letter { Letter, Stamp, could_emerge, describe }
 import ./machine { Machine }
 import ./puzzle { Puzzle, stamps_suffice }
 import ./room { Room }
+import ./words { capitalized }
 
 part proofs/report
 
@@ -205,7 +206,7 @@ pub fn Report.explanation(self) -> Text {
   }
 
   count = @findings.count(finding => finding.fits())
-  tally = if count == 1 { "One history fits" } else { "{count} histories fit" }
+  tally = capitalized(@tally())
   for finding in @findings {
     :unfilled(complaint) = finding.trial.outcome else continue
     return "{tally}, but the order fails when {describe(finding.trial.guess)} comes out"
@@ -213,6 +214,19 @@ pub fn Report.explanation(self) -> Text {
   }
 
   "{tally}, and {if count == 1 { "it" } else { "every one" }} fills the order."
+}
+
+// Only one mailbag comes on any day, so their histories aren't added up.
+fn Report.tally(self) -> Text {
+  counts = List.filled_by(@mailbags.size, mailbag => @tally_of(mailbag))
+  if counts.size == 1 { return counts[0] }
+  if counts.all(count => count == counts[0]) { return "{counts[0]} for each mailbag" }
+  List.filled_by(counts.size, index => "{counts[index]} for mailbag {index + 1}").join(" and ")
+}
+
+fn Report.tally_of(self, mailbag: Int) -> Text {
+  count = @findings.count(finding => finding.mailbag == mailbag and finding.fits())
+  if count == 1 { "one history fits" } else { "{count} histories fit" }
 }
 
 fn Report.mailbag_note(self, finding: Finding) -> Text {

@@ -1,3 +1,4 @@
+import ./frame { Post }
 import ./helpers { at, plain, red, room_with }
 import ./levels
 import ./order { Order }
@@ -72,6 +73,28 @@ test "an order that fails with only the second mailbag says so, and plays that o
     """))
   expect report.reel().map(scene => scene.finding.mailbag) == [1, 0]
   expect report.explanation()
-    == "2 histories fit, but the order fails when nothing comes out with mailbag 2. "
-      + "Tray A gets a plain question at tick 5, but should stay empty."
+    == "One history fits for each mailbag, but the order fails when nothing comes out "
+      + "with mailbag 2. Tray A gets a plain question at tick 5, but should stay empty."
+}
+
+test "the histories that fit are counted for each mailbag" {
+  // Whatever emerges goes round and back in. If nothing does, any post takes its place.
+  quiet: List<Post> = []
+  busy: List<Post> = [at(0, plain)]
+  (first, second, tally) = each(
+    (quiet, quiet, "2 histories fit for each mailbag"),
+    (busy, busy, "One history fits for each mailbag"),
+    (quiet, busy, "2 histories fit for mailbag 1 and one history fits for mailbag 2"),
+    (busy, quiet, "One history fits for mailbag 1 and 2 histories fit for mailbag 2"),
+  )
+  puzzle = Puzzle {
+    mailbags: [Mailbag { post: first, order: Order {} }, Mailbag { post: second, order: Order {} }],
+    fixtures: room_with("""
+      P> -> C> -v .. .. .. .. ..
+      .. .. -^ -<
+      """),
+  }
+
+  expect Report(puzzle, puzzle.empty_machine()).explanation()
+    == "{tally}, and every one fills the order."
 }
