@@ -1,7 +1,10 @@
 import ./early_bird { five_belts, three_belts }
+import ./grid { Square }
 import ./helpers { at, layout_with, plain, red }
+import ./link
 import ./order { Order, Wish }
-import ./room { Piece }
+import ./room { Part, Piece }
+import ./samples
 
 test "par is the fewest pieces that have solved it, and outlasts the machine and the title" {
   var docket = Docket.written(Wording { title: "Early Bird" }, early_bird.draft())
@@ -43,6 +46,48 @@ test "a finishing touch keeps the par and its machine, whatever machine is in th
 
   docket.revise(draft)
   expect docket.best() == 3 and docket.parcel() == Parcel { ..early_bird.parcel(), draft }
+}
+
+type Touch = stock(Part) | crate(Square) | clear(Square) | delay
+
+fn touch_up(edit draft: Draft, touch: Touch) {
+  match touch {
+    :stock(part) => if part != :belt { draft.set_stock(part, min(draft.stock_of(part) + 1, 4)) }
+    :crate(square) => if draft.layout[square] == :floor { draft.put(square, :crate) }
+    :clear(square) => if draft.layout[square] == :crate { draft.put(square, :floor) }
+    :delay => if draft.mailbags[0].order.a is some(wish) and wish.by_tick < 16 {
+      draft.mailbags[0].order.a = Wish { ..wish, by_tick: wish.by_tick + 1 }
+    }
+  }
+}
+
+test "Early Bird keeps its par through any touches, until a crate is on its belts" (
+  touches: List<Touch>,
+) {
+  var docket = early_bird.solved(), draft = early_bird.draft(), par: Int? = 3
+  for touch in touches {
+    touch_up(edit draft, touch)
+    docket.revise(draft)
+    if touch is :crate(19 | 20 | 22) { par = none }
+    expect docket.par() == par and docket.best() == par
+  }
+}
+
+test "after a touch to any order, its link opens as it now stands" (seed: u32, touch: Touch) {
+  (written, pieces) = samples.written(seed)
+  var docket = Docket.written(Wording { title: "Drawn" }, written), draft = written
+  solution = draft.machine_of(pieces).pieces
+  docket.credit(solution)
+  had_par = docket.par() is not none
+  touch_up(edit draft, touch)
+  docket.revise(draft)
+  if docket.parcel() is some(parcel) {
+    expect had_par
+    expect link.read(link.write(parcel)) == Parcel { wording: docket.wording, draft, solution }
+  } else if had_par {
+    // Only a crate or a new stamp can defeat a machine.
+    expect draft.layout != written.layout or draft.stamps() != written.stamps()
+  }
 }
 
 // The order as its author has it, once they've solved it with these of the three belts.
