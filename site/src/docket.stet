@@ -4,7 +4,7 @@ import json { Json }
 import ./draft { Draft }
 import ./flaws { puzzle_of }
 import ./logbook { readable_pieces }
-import ./machine { Machine, Pieces }
+import ./machine { Machine, Pieces, is_allowed }
 import ./touches { are_finishing_touches, is_touched_up }
 import ./wording { Wording }
 
@@ -38,6 +38,14 @@ spec fn Docket.has_honest_par(self) -> Bool {
 
 // Whether the order can be started, allows all of these pieces, and is solved by them.
 pub fn solves(draft: Draft, pieces: Pieces) -> Bool {
+  claim if result {
+    every square, _ in pieces { draft.layout[square] == :floor }
+  }
+
+  claim if puzzle_of(draft) is some(finished) and is_allowed(draft.layout, draft.stock, pieces) {
+    result == (finished.verdict_on(draft.machine_of(pieces)) == :solved)
+  }
+
   puzzle = puzzle_of(draft) else return false
   machine = draft.machine_of(pieces)
   machine.pieces == pieces and puzzle.verdict_on(machine) == :solved

@@ -9,6 +9,8 @@ import ./room { Part, Tile, Tray, every_part }
 // Whether all that differs is more stock, crates put down or cleared, and later deadlines. Whether
 // a machine still solves the order is another matter.
 pub fn is_touched_up(before: Draft, after: Draft) -> Bool {
+  claim result == are_finishing_touches(before, after, Pieces())
+
   for square in 0..square_count {
     if without_crate(before.layout[square]) != without_crate(after.layout[square]) { return false }
   }
