@@ -110,3 +110,13 @@ test "the largest order can be received, solved and passed on" {
   expect tab.count(css(".finding")) == 18 and figures(tab) == ["0", "0", "0"]
   expect sent_from(tab) == address and address.size < 7000
 }
+
+test "the largest order keeps its par through a finishing touch" {
+  tab = open_tab("/#{link.write(largest())}")
+  tab.click("Write an order")
+  player.start(tab)
+  tab.type("Trip flaps", "4")
+  var touched = largest()
+  touched.draft.set_stock(:trip_flap, 4)
+  expect figures(tab) == ["0", "0", "0"] and sent_from(tab) == "/#{link.write(touched)}"
+}
