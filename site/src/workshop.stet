@@ -18,9 +18,9 @@ import ./stroke { Stroke, Tool }
 import ./touches { is_touched_up }
 import ./wording { Wording }
 
-// An order as the player left it. Its edits can be undone only from that very machine, or else they
+// An order as the player left it. Its edits can be undone only from those very pieces, or else they
 // would erase another tab's work.
-data Shelved { machine: Machine, edits: undo.History<Pieces> }
+data Shelved { pieces: Pieces, edits: undo.History<Pieces> }
 
 live saved = storage.slot(
   "logbook",
@@ -101,13 +101,14 @@ fn or_first_level(id: Str) -> Text {
 
 pub fn open(take id: Text) {
   if id == @open_id { return }
-  @shelf[@open_id] = Shelved { machine: @machine, edits: @edits }
+  @shelf[@open_id] = Shelved { pieces: @machine.pieces, edits: @edits }
   @open_id = id
   @is_editing = false
   @tool = :lay(:belt)
   @saved.change(it => it.open_level = id)
   load_machine()
-  if @shelf.swap_remove(id) is some(left) and left.machine == @machine { @edits = left.edits }
+  @edits.clear()
+  if @shelf.swap_remove(id) is some(left) and left.pieces == @machine.pieces { @edits = left.edits }
 }
 
 pub fn write_order() {
@@ -158,6 +159,7 @@ pub fn delete_order(id: Str) {
 
 fn follow_other_tab() {
   open(or_first_level(@open_id))
+  if @sheet.saved_machine.pieces != @machine.pieces { @edits.clear() }
   if @sheet.draft != @draft or @sheet.saved_machine != @machine { load_machine() }
 }
 
@@ -166,7 +168,6 @@ fn load_machine() {
   @draft = @sheet.draft
   @machine = @sheet.saved_machine
   @drags.clear()
-  @edits.clear()
 }
 
 pub fn pick(chosen: Tool) { @tool = chosen }
