@@ -120,3 +120,43 @@ test "the largest order keeps its par through a finishing touch" {
   touched.draft.set_stock(:trip_flap, 4)
   expect figures(tab) == ["0", "0", "0"] and sent_from(tab) == "/#{link.write(touched)}"
 }
+
+test "an order arrives once, though its stock was set again or a needed stamp was switched on" {
+  author = early_bird.open()
+  author.click("Edit the order")
+  for part in ["Copiers", "Trip flaps", "Red stampers"] { author.type(part, "1") }
+  first = sent_from(author)
+  if each(true, false) {
+    for count in ["2", "1"] { author.type("Copiers", count) }
+  } else {
+    author.type("Red stampers", "0")
+    author.click("Red")
+    author.type("Red stampers", "1")
+  }
+
+  player.start(author)
+  friend = open_tab(first, browser: "friend")
+  lay(friend, "B3", "right right right right")
+  player.start(friend)
+  friend.visit(sent_from(author))
+  expect figures(friend) == ["3", "3", "3"] and sent_from(friend) == first
+  expect own_orders(friend) == ["Early Bird", "Sent to you · par 3 · your best 3"]
+}
+
+test "letters that were entered in another order make the same order, and a new deadline doesn't" {
+  author = early_bird.open()
+  for control in ["Edit the order", "Add a letter"] { author.click(control) }
+  friend = open_tab("/", browser: "friend")
+  for (first, second) in [("5", "16"), ("16", "5")] {
+    author.type("Letter 1 at tick", first)
+    author.type("Letter 2 at tick", second)
+    player.start(author)
+    friend.visit(sent_from(author))
+  }
+
+  expect own_orders(friend) == ["Early Bird", "Sent to you · par 3"]
+  author.type("Tray A by tick", "6")
+  friend.visit(sent_from(author))
+  expect own_orders(friend)
+    == ["Early Bird", "Sent to you · par 3", "Early Bird", "Sent to you · par 3"]
+}
