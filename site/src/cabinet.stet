@@ -1,6 +1,7 @@
 // The player's own orders. They're saved apart from the logbook, which has the twelve.
 import json { Json }
 import ./docket { Docket, Parcel }
+import ./likeness { look_the_same }
 
 pub type Cabinet {
   // They're keyed by id, with the oldest first.
@@ -46,12 +47,11 @@ pub fn Cabinet.add(edit self, id: Str, docket: Docket) {
 // Gives the id that the order is under. That's `new_id`, unless it has been received before.
 pub fn Cabinet.receive(edit self, new_id: Str, parcel: Parcel) -> Text {
   require not @dockets.has(new_id)
-  claim @dockets.get(result) is some(docket)
-    and docket.is_received
-    and (docket.wording, docket.draft) == (parcel.wording, parcel.draft)
-    and docket.par() == parcel.solution.size
+  claim @dockets.get(result) is some(docket) and is_received_as(docket, parcel)
   claim every id, docket in old @dockets { @dockets.get(id) == docket }
-  claim if any _, docket in old @dockets { came_from(docket, parcel) } {
+
+  // It's added just when no received order looks the same, so two links never make a double.
+  claim if any _, docket in old @dockets { is_received_as(docket, parcel) } {
     identical(self, old self)
   } else {
     @dockets.get(result) == Docket.received(parcel)
@@ -68,6 +68,10 @@ pub fn Cabinet.receive(edit self, new_id: Str, parcel: Parcel) -> Text {
 
   @add(new_id, Docket.received(parcel))
   new_id
+}
+
+spec fn is_received_as(docket: Docket, parcel: Parcel) -> Bool {
+  docket.is_received and docket.parcel() is some(held) and look_the_same(held, parcel)
 }
 
 fn came_from(docket: Docket, parcel: Parcel) -> Bool {
