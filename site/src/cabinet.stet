@@ -1,7 +1,7 @@
 // The player's own orders. They're saved apart from the logbook, which has the twelve.
 import json { Json }
 import ./docket { Docket, Parcel }
-import ./likeness { look_the_same }
+import ./likeness { are_one_order, look_the_same }
 
 pub type Cabinet {
   // They're keyed by id, with the oldest first.
@@ -75,10 +75,7 @@ spec fn is_received_as(docket: Docket, parcel: Parcel) -> Bool {
 }
 
 fn came_from(docket: Docket, parcel: Parcel) -> Bool {
-  docket.is_received
-    and docket.wording == parcel.wording
-    and docket.draft == parcel.draft
-    and docket.par() == parcel.solution.size
+  docket.is_received and docket.parcel() is some(held) and are_one_order(held, parcel)
 }
 
 // This does nothing if there's no such order, as when another tab has just deleted it.

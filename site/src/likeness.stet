@@ -1,7 +1,60 @@
 // When two links hold the same order, as far as a player can tell.
 import ./docket { Parcel }
+import ./frame { Post }
+import ./inquiry { Mailbag }
 import ./letter { Stamp }
-import ./room { Part }
+import ./room { Layout, Part, every_part }
+import ./wording { Wording }
+
+// All that shows of an order, with no trace of how its author went about entering it.
+pub type Likeness {
+  wording: Wording,
+  par: Int,
+  layout: Layout,
+  stock: List<Int>,
+  stamps: List<Bool>,
+  mailbags: List<Mailbag>,
+}
+
+pub fn Likeness.of(parcel: Parcel) -> Likeness {
+  draft = parcel.draft
+  Likeness {
+    wording: parcel.wording,
+    par: parcel.solution.size,
+    layout: draft.layout,
+    stock: every_part.map(part => if part == :belt { 0 } else { draft.stock_of(part) }),
+    stamps: Stamp.all.map(stamp => draft.has_stamp(stamp)),
+    mailbags: draft.mailbags.map(mailbag => Mailbag { ..mailbag, post: in_order(mailbag.post) }),
+  }
+}
+
+fn in_order(post: [Post]) -> List<Post> { post.sorted_by(rank) }
+
+fn rank(post: Post) -> (Int, Bool, Bool, Bool) {
+  (post.tick, post.letter.is_reply, post.letter.is_red, post.letter.is_blue)
+}
+
+pub fn are_one_order(one: Parcel, other: Parcel) -> Bool {
+  claim result == look_the_same(one, other)
+
+  prove every mailbag in one.draft.mailbags {
+    every rival in other.draft.mailbags {
+      (in_order(mailbag.post) == in_order(rival.post)) == is_permutation(mailbag.post, rival.post)
+    }
+  } by {
+    has_one_order(mailbag.post, rival.post)
+  }
+
+  Likeness.of(one) == Likeness.of(other)
+}
+
+proof fn has_one_order(one: [Post], other: [Post]) {
+  claim (in_order(one) == in_order(other)) == is_permutation(one, other)
+
+  if is_permutation(one, other) {
+    permutation_sorted(in_order(one), in_order(other), (a, b) => rank(a) < rank(b))
+  }
+}
 
 // The rule in README.md's words, for the claims. Belts are free, so a stock of them never shows.
 pub spec fn look_the_same(one: Parcel, other: Parcel) -> Bool {
