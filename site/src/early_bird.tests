@@ -50,12 +50,17 @@ pub fn solved() -> Docket {
   docket
 }
 
-// A tab in which the author has that order open.
-pub fn open() -> BrowserTab {
+// What's stored under "orders" when that's the only one.
+pub fn saved() -> Text {
   var orders = Cabinet()
   orders.add("early-bird", solved())
+  cabinet.to_text(orders)
+}
+
+// A tab in which the author has that order open.
+pub fn open() -> BrowserTab {
   tab = open_tab("/")
-  tab.store(:local, "orders", cabinet.to_text(orders))
+  tab.store(:local, "orders", saved())
   player.open_own(tab, 1)
   tab
 }

@@ -1,0 +1,49 @@
+// The room in a small window, where a drag on it builds and a swipe beside it has to scroll.
+import test_tabs { BrowserTab, css, open_blank_tab }
+import ./early_bird
+import ./player { figures, square, standing_on }
+
+with test_tabs
+
+const room = css(".frame")
+const strip = 64.0
+
+fn editing_by_touch() -> BrowserTab {
+  tab = open_blank_tab()
+  tab.add_touch_screen()
+  tab.store(:local, "orders", early_bird.saved())
+  tab.visit("/")
+  player.open_own(tab, 1)
+  tab.press_in("Edit the order", "enter")
+  tab
+}
+
+// This scrolls the page until the room is in the middle of a window of this height.
+fn center_room(tab: BrowserTab, height: F64) {
+  box = tab.bounding_box(room)
+  tab.scroll_by(css("main"), 0.0, box.y - (height - box.height) / 2.0)
+}
+
+test "on a phone held sideways, a swipe beside the room scrolls, and a drag on it builds" {
+  (width, height) = each((667, 331), (568, 270))
+  tab = editing_by_touch()
+  tab.resize(width, height)
+  center_room(tab, F64(height))
+  box = tab.bounding_box(room)
+  expect box.y >= 0.0 and box.y + box.height <= F64(height)
+  expect box.x >= strip and box.x + box.width <= F64(width)
+
+  desk = tab.bounding_box(css("main"))
+  (x, y) = (box.x - strip / 2.0 - desk.x, F64(height) * 0.8 - desk.y)
+  tab.finger_down(css("main"), x, y)
+  tab.finger_move(css("main"), x, y - 120.0)
+  tab.finger_up()
+  expect tab.bounding_box(room).y < box.y - 50.0
+  expect tab.count(css(".frame .crate")) == 0 and figures(tab) == ["3", "3", "3"]
+
+  tab.finger_down(square("A5"), 15.0, 15.0)
+  tab.finger_move(square("C5"), 15.0, 15.0)
+  tab.finger_up()
+  expect ["A5", "B5", "C5"].all(name => standing_on(tab, name) == "crate")
+  expect tab.count(css(".frame .crate")) == 3 and figures(tab) == ["3", "3", "3"]
+}
