@@ -1,5 +1,12 @@
+/* A drag on the room builds, so the room fits the window, and leaves 64 pixels to scroll by. That's
+   above and below it or on both sides, whichever lets it be larger. The sums allow for its border
+   and a scroll bar. */
 .frame {
+  --clear-above: calc((100svh - 140px) * 9 / 5);
+  --clear-beside: min(100vw - 144px, (100svh - 24px) * 9 / 5);
   position: relative;
+  max-width: max(var(--clear-above), var(--clear-beside));
+  margin-inline: auto;
   border: 6px solid #4a3521;
   border-radius: 8px;
   outline: 1px solid #8a6b35;
