@@ -92,3 +92,79 @@ test "a double tap on Next order doesn't build in the room that scrolls under it
   press(tab, spot)
   expect figures(tab)[0] == "0" and tab.count(css(".toast")) == 0
 }
+
+// All that the page shows, and where the keyboard is.
+fn state_of(tab: BrowserTab) -> (Text, Text?) {
+  focused = css(":focus")
+  (tab.screen(), if tab.count(focused) == 1 { tab.name_of(focused) } else { none })
+}
+
+// The first press closes a dialog. The second, a little to one side, has to change nothing.
+fn expect_only_closing(tab: BrowserTab, spot: Spot, gap: Duration) {
+  dialogs = tab.count(css("dialog"))
+  press(tab, spot)
+  wait(gap)
+  expect tab.count(css("dialog")) == dialogs - 1
+  closed = state_of(tab)
+  press(tab, Spot { ..spot, x: spot.x + 3.0 })
+  expect state_of(tab) == closed
+}
+
+// The controls that open each dialog in turn, and the one that closes it.
+const closings: List<(List<Text>, Text)> = [
+  ([], "OK"),
+  (["Rules"], "Close"),
+  (["Your orders"], "Close"),
+  (["Your orders"], first_title),
+  (["Your orders", "Delete Early Bird"], "Cancel"),
+  (["Delete Early Bird"], "Delete"),
+]
+
+test "whichever button closes a dialog, the second half of a double click or tap does nothing" {
+  set_time_limit(2m)
+  (width, height, is_touch) = each((1366, 768, false), (390, 844, true), (667, 331, true))
+  tab = with_more_orders(4)
+  tab.resize(width, height)
+  tab.visit("/#damaged")
+  for (openers, closer) in closings {
+    for opener in openers { tab.press_in(opener, "enter") }
+    wait(1s)
+    expect_only_closing(tab, spot_on(tab, closer, is_touch: is_touch), 400ms)
+  }
+}
+
+test "whatever is under a click outside a dialog, the second half doesn't reach it" {
+  set_time_limit(2m)
+  is_touch = each(false, true)
+  tab = early_bird.open()
+  tab.resize(1366, 768)
+  tab.press_in("Edit the order", "enter")
+  for target in [
+    square("A5"), "Write an order", "Order 3", "Tray B", "Title", "Start the machine",
+  ] {
+    spot = spot_on(tab, target, is_touch: is_touch)
+    tab.press_in("Your orders", "enter")
+    wait(1s)
+    expect_only_closing(tab, spot, 80ms)
+  }
+}
+
+test "the wait is over in half a second, and never holds up a key or a click elsewhere" {
+  tab = open_tab("/")
+  tab.resize(1366, 768)
+  spot = spot_on(tab, square("A1"))
+  tab.click("Your orders")
+  way = each(0..4)
+  if way == 0 { tab.press("escape") } else { press(tab, spot) }
+  match way {
+    0 => press(tab, spot)
+    1 => tab.press_in(square("I5"), "enter")
+    2 => tab.click(square("I5"))
+    else => {
+      wait(500ms)
+      press(tab, spot)
+    }
+  }
+
+  expect figures(tab)[0] == "5"
+}
