@@ -6,6 +6,7 @@ import widgets/toasts
 import widgets/tooltips
 import ./board { Board }
 import ./commands { run_shortcut }
+import ./double_click { ignore_second_halves }
 import ./findings { Findings, StartButton, VerdictCard }
 import ./handbook { Handbook }
 import ./levels
@@ -25,7 +26,7 @@ view Page() {
   var is_reading = false
   var is_listing = false
 
-  <div class="office dark" on.keydown={run_shortcut(event)}>
+  <div class="office dark" on.mount={ignore_second_halves()} on.keydown={run_shortcut(event)}>
     <header>
       <h1>"The " <em>"Yesterday"</em> " Mail Chute"</h1>
       <button class="ghost" on.click={@is_reading = true}>

@@ -27,6 +27,7 @@ fn press(tab: BrowserTab, spot: Spot) {
   }
 }
 
+// Unlike `double_click`, this lets time pass, and presses whatever has come under the pointer.
 fn press_twice(tab: BrowserTab, target: Str, gap: Duration) {
   spot = spot_on(tab, target)
   press(tab, spot)
@@ -34,7 +35,7 @@ fn press_twice(tab: BrowserTab, target: Str, gap: Duration) {
   press(tab, spot)
 }
 
-const first_title = css(".entry b", text: "Early Bird")
+const early_birds_entry = css(".entry b", text: "Early Bird")
 
 fn with_more_orders(count: Int) -> BrowserTab {
   tab = early_bird.open()
@@ -49,7 +50,7 @@ fn with_more_orders(count: Int) -> BrowserTab {
 test "a double click on one of your orders only opens it, and one on a piece turns it twice" {
   tab = with_more_orders(2)
   for control in ["Order 1", "Your orders"] { tab.press_in(control, "enter") }
-  press_twice(tab, first_title, each(80ms, 300ms))
+  press_twice(tab, early_birds_entry, each(80ms, 300ms))
   expect ["B3", "C3", "E3"].all(name => standing_on(tab, name) == "belt facing east")
   expect figures(tab) == ["3", "3", "3"]
   tab.press_in(square("A1"), "s")
@@ -66,7 +67,7 @@ test "a double click on the order that's being edited puts down no crate" {
   tab.reload()
   address = player.sent_from(tab)
   for control in ["Edit the order", "Your orders"] { tab.click(control) }
-  press_twice(tab, first_title, 80ms)
+  press_twice(tab, early_birds_entry, 80ms)
   expect tab.count(css(".frame .crate")) == 0 and figures(tab) == ["0", "3", "3"]
   expect tab.value("Link").ends_with(address)
 }
@@ -115,7 +116,7 @@ const closings: List<(List<Text>, Text)> = [
   ([], "OK"),
   (["Rules"], "Close"),
   (["Your orders"], "Close"),
-  (["Your orders"], first_title),
+  (["Your orders"], early_birds_entry),
   (["Your orders", "Delete Early Bird"], "Cancel"),
   (["Delete Early Bird"], "Delete"),
 ]

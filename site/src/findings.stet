@@ -44,7 +44,7 @@ view Ruling(report: Report) {
   if report.verdict == :solved
       and workshop.level_index is some(index)
       and index + 1 < levels.all.size {
-    <button on.click={open_level(index + 1)}>
+    <button class="next-order" on.click={open_level(index + 1)}>
       "Next order"
       <Icon name={icons.arrow_right}/>
     </button>

@@ -1,5 +1,5 @@
 // What a player does on the page. Squares go by names such as "C2".
-import test_tabs { BrowserTab, becomes_true, css }
+import test_tabs { BrowserTab, becomes_true, css, wait }
 
 pub fn square(name: Str) -> Text { css(".squares [aria-label^={name}]") }
 
@@ -37,17 +37,23 @@ pub fn verdict(tab: BrowserTab) -> List<Text> { tab.texts(css(".verdict > h2, .v
 // The pieces that are laid, the par and the best score.
 pub fn figures(tab: BrowserTab) -> List<Text> { tab.texts(css(".slip dd")) }
 
+// Clicks what closes a dialog, and pauses, so that the next click isn't half of a double click.
+pub fn dismiss(tab: BrowserTab, control: Str) {
+  tab.click(control)
+  wait(500ms)
+}
+
 // The title of each of the player's own orders, and how it stands.
 pub fn own_orders(tab: BrowserTab) -> List<Text> {
   tab.click("Your orders")
   rows = tab.texts(css(".entry b, .entry small"))
-  tab.click("Close")
+  dismiss(tab, "Close")
   rows
 }
 
 pub fn open_own(tab: BrowserTab, number: Int) {
   tab.click("Your orders")
-  tab.click(css(".your-orders li:nth-child({number}) .entry"))
+  dismiss(tab, css(".your-orders li:nth-child({number}) .entry"))
 }
 
 // Copies the open order's link, and gives it without the site's name.

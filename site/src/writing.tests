@@ -89,10 +89,8 @@ test "changing a copy and deleting it leaves every other order as it was" {
   tab.click("Write an order")
   use_on(tab, "Tray A", "F3")
   expect standing_on(tab, "H4") == "bare floor"
-  for control in ["Your orders", "Delete Yesterday’s Post", "Delete", "Close"] {
-    tab.click(control)
-  }
-
+  for control in ["Your orders", "Delete Yesterday’s Post"] { tab.click(control) }
+  for control in ["Delete", "Close"] { player.dismiss(tab, control) }
   expect standing_on(tab, "H4") == "tray A" and standing_on(tab, "F3") == "belt facing east"
   expect figures(tab) == ["7", "7", "7"]
   expect own_orders(tab) == ["Early Bird", "Written by you · par 3 · your best 3"]

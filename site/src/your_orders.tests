@@ -1,6 +1,6 @@
 import test_tabs { css, open_blank_tab, open_tab }
 import ./early_bird
-import ./player { figures, lay, own_orders, standing_on }
+import ./player { dismiss, figures, lay, own_orders, standing_on }
 
 with test_tabs
 
@@ -37,9 +37,11 @@ test "deleting asks first, and takes the order from every tab that has it open" 
   tab = early_bird.open()
   other = open_tab("/")
   player.start(other)
-  for control in ["Your orders", "Delete Early Bird", "Cancel"] { tab.click(control) }
+  for control in ["Your orders", "Delete Early Bird"] { tab.click(control) }
+  dismiss(tab, "Cancel")
   expect other.texts(css(".slip h2")) == ["Early Bird"]
-  for control in ["Delete Early Bird", "Delete", "Close"] { tab.click(control) }
+  tab.click("Delete Early Bird")
+  for control in ["Delete", "Close"] { dismiss(tab, control) }
   for either in [tab, other] {
     expect own_orders(either).is_empty() and figures(either) == ["4", "7", "–"]
     expect either.is_visible("What will come out?")
