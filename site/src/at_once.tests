@@ -1,6 +1,7 @@
 // Tabs that act at the same moment. A browser gives each tab its own copy of what's stored, and
 // tells it of the others' writes a little later. Here each tab has a browser to itself, and hears
 // nothing until `settle`.
+import random
 import test_tabs { BrowserTab, css, open_blank_tab }
 import ./docket { Parcel }
 import ./early_bird
@@ -74,5 +75,66 @@ test "one link that's opened in three tabs at once gives one order, which they a
   tabs.settle()
   for tab in tabs.all {
     expect title_in(tab) == "One" and titles_listed(tab) == ["One"]
+  }
+}
+
+type Work = build_in_a_level | score_a_level | build | reword | write | delete
+
+fn carry_out(tab: BrowserTab, work: Work, round: Int) {
+  is_in_level = work is :build_in_a_level | :score_a_level
+  if is_in_level { tab.click("Order 1") } else { player.open_own(tab, 1) }
+  match work {
+    :build_in_a_level | :build => tab.press_in(player.square("A1"), "enter")
+    :score_a_level => {
+      player.lay(tab, "F3", "right right down")
+      player.start(tab)
+    }
+    :reword => {
+      tab.click("Edit the order")
+      tab.type("Title", "Draft {round}")
+      tab.click("Play the order")
+    }
+    :write => {
+      tab.click("Write an order")
+      tab.click("Play the order")
+    }
+    :delete => {
+      tab.click("Your orders")
+      tab.click(css(".your-orders li:nth-child(2) .icon"))
+      for control in ["Delete", "Close"] { dismiss(tab, control) }
+    }
+  }
+}
+
+test "receiving orders loses nothing that any tab does meanwhile, whichever saves last" {
+  set_time_limit(2m)
+  busy = each(0, 2)
+  var rng = random.new(u32(each(1, 2))), tabs = Tabs(3), works = List<Work>()
+  works.extend(Work.all)
+  rng.shuffle(edit works)
+  worker = tabs.all[busy]
+  worker.store(:local, "orders", early_bird.saved())
+  worker.visit(link_to("One"))
+  tabs.settle()
+  for round, work in works {
+    carry_out(worker, work, round)
+    (shown, listed) = (worker.screen(), titles_listed(worker))
+
+    // A link may be new, or to an order that's there, or the same as the other tab's.
+    var opened = Map<Int, Text>()
+    for index, tab in tabs.all {
+      if index == busy { continue }
+      opened[index] = ["Old", "New {round}", "Newer {round}"][rng.below(3)]
+      tab.visit(link_to(opened[index]))
+    }
+
+    tabs.settle()
+    expect worker.screen() == shown
+    for index, title in opened { expect title_in(tabs.all[index]) == title }
+    added = Set.of(opened.values().filter(title => not listed.has(title)))
+    now_listed = titles_listed(worker)
+    expect now_listed.filter(title => not added.has(title)) == listed
+    expect added.all(title => now_listed.has(title)) and now_listed.size == listed.size + added.size
+    for tab in tabs.all { expect titles_listed(tab) == now_listed }
   }
 }
