@@ -3,11 +3,8 @@
 // nothing until `settle`.
 import random
 import test_tabs { BrowserTab, css, open_blank_tab }
-import ./docket { Parcel }
-import ./early_bird
-import ./link
-import ./player { dismiss, figures, own_orders }
-import ./wording { Wording }
+import ./early_bird { link_titled }
+import ./player { dismiss, figures, titles_listed }
 
 with test_tabs
 
@@ -35,20 +32,12 @@ fn Tabs.settle(edit self) {
   }
 }
 
-fn link_to(title: Str) -> Text {
-  "/#{link.write(Parcel { ..early_bird.parcel(), wording: Wording { title } })}"
-}
-
 fn title_in(tab: BrowserTab) -> Text { tab.texts(css(".slip h2"))[0] }
-
-fn titles_listed(tab: BrowserTab) -> List<Text> {
-  own_orders(tab).chunks(2).map(row => copy row[0])
-}
 
 test "four links that are opened at once are all kept, and one that's deleted stays deleted" {
   titles = ["One", "Two", "Three", "Four"]
   var tabs = Tabs(5)
-  for index, title in titles { tabs.all[index].visit(link_to(title)) }
+  for index, title in titles { tabs.all[index].visit(link_titled(title)) }
   tabs.settle()
   for index, title in titles {
     expect title_in(tabs.all[index]) == title and figures(tabs.all[index]) == ["0", "3", "–"]
@@ -65,13 +54,13 @@ test "four links that are opened at once are all kept, and one that's deleted st
     expect titles_listed(tab).sorted() == ["Four", "One", "Three"]
   }
 
-  tabs.all[1].visit(link_to("Two"))
+  tabs.all[1].visit(link_titled("Two"))
   expect titles_listed(tabs.all[1]).last() == "Two"
 }
 
 test "one link that's opened in three tabs at once gives one order, which they all show" {
   var tabs = Tabs(3)
-  for tab in tabs.all { tab.visit(link_to("One")) }
+  for tab in tabs.all { tab.visit(link_titled("One")) }
   tabs.settle()
   for tab in tabs.all {
     expect title_in(tab) == "One" and titles_listed(tab) == ["One"]
@@ -82,12 +71,13 @@ type Work = build_in_a_level | score_a_level | build | reword | write | delete
 
 fn carry_out(tab: BrowserTab, work: Work, round: Int) {
   is_in_level = work is :build_in_a_level | :score_a_level
-  if is_in_level { tab.click("Order 1") } else { player.open_own(tab, 1) }
+  if is_in_level { tab.click(css("[role=tab]:first-child")) } else { player.open_own(tab, 1) }
   match work {
     :build_in_a_level | :build => tab.press_in(player.square("A1"), "enter")
     :score_a_level => {
       player.lay(tab, "F3", "right right down")
       player.start(tab)
+      tab.click("Pause")
     }
     :reword => {
       tab.click("Edit the order")
@@ -114,7 +104,7 @@ test "receiving orders loses nothing that any tab does meanwhile, whichever save
   rng.shuffle(edit works)
   worker = tabs.all[busy]
   worker.store(:local, "orders", early_bird.saved())
-  worker.visit(link_to("One"))
+  worker.visit(link_titled("One"))
   tabs.settle()
   for round, work in works {
     carry_out(worker, work, round)
@@ -125,7 +115,7 @@ test "receiving orders loses nothing that any tab does meanwhile, whichever save
     for index, tab in tabs.all {
       if index == busy { continue }
       opened[index] = ["Old", "New {round}", "Newer {round}"][rng.below(3)]
-      tab.visit(link_to(opened[index]))
+      tab.visit(link_titled(opened[index]))
     }
 
     tabs.settle()
@@ -137,4 +127,19 @@ test "receiving orders loses nothing that any tab does meanwhile, whichever save
     expect added.all(title => now_listed.has(title)) and now_listed.size == listed.size + added.size
     for tab in tabs.all { expect titles_listed(tab) == now_listed }
   }
+}
+
+test "an order that two tabs put in different places is still changed and deleted as one" {
+  var tabs = Tabs(2)
+  (first, second) = (tabs.all[0], tabs.all[1])
+  first.visit(link_titled("One"))
+  for title in ["Two", "One"] { second.visit(link_titled(title)) }
+  tabs.settle()
+  first.press_in(player.square("A1"), "enter")
+  tabs.settle()
+  expect figures(second) == ["1", "3", "–"] and titles_listed(second).sorted() == ["One", "Two"]
+  for control in ["Your orders", "Delete One"] { first.click(control) }
+  dismiss(first, "Delete")
+  tabs.settle()
+  expect titles_listed(second) == ["Two"]
 }

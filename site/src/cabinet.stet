@@ -1,7 +1,7 @@
 // The player's own orders. They're saved apart from the logbook, which has the twelve.
-import json { Json }
+import json
 import ./docket { Docket, Parcel }
-import ./likeness { are_one_order, look_the_same }
+import ./likeness { Likeness, are_one_order, look_the_same }
 
 pub type Cabinet {
   // They're keyed by id, with the oldest first.
@@ -10,16 +10,25 @@ pub type Cabinet {
   pub readonly unreadable: Size = 0,
 }
 
-pub Cabinet is Json
-
 pub fn Cabinet.new() -> Cabinet { Cabinet {} }
+
+pub fn Cabinet.joined(parts: [Cabinet]) -> Cabinet {
+  var whole = Cabinet { unreadable: parts.sum(part => part.unreadable) }
+  for part in parts {
+    for id, docket in part.dockets { whole.dockets[id] = docket }
+  }
+
+  whole
+}
+
+pub fn Cabinet.readable(self) -> Cabinet { Cabinet { dockets: @dockets } }
 
 // Each order has a line to itself, so no damage to one can make another unreadable.
 pub fn to_text(cabinet: Cabinet) -> Text {
   cabinet.dockets.map((id, docket) => json.encode((id, copy docket))).join("\n")
 }
 
-pub fn from_text(text: Str) -> Cabinet? {
+pub fn from_text(text: Str) -> Cabinet {
   lines = text.lines()
   entries = lines.filter_map(entry_in)
   Cabinet { unreadable: lines.size - entries.size, dockets: Map.of_pairs(entries) }
@@ -42,6 +51,17 @@ pub fn Cabinet.add(edit self, id: Str, docket: Docket) {
   }
 
   @dockets[id] = docket
+}
+
+// Every tab gives an order the same id, so those that receive it at once don't make doubles.
+pub fn Cabinet.id_for(self, parcel: Parcel) -> Text {
+  claim not @dockets.has(result)
+
+  var id = Likeness.of(parcel).fingerprint()
+
+  // It's taken if the order is here already, though it may have lost its par to a damaged save.
+  while @dockets.has(id) { id.add("+") }
+  id
 }
 
 // Gives the id that the order is under. That's `new_id`, unless it has been received before.

@@ -12,7 +12,7 @@ fn three_orders() -> Cabinet {
   cabinet
 }
 
-fn with_second_damaged(from: Str, to: Str) -> Cabinet? {
+fn with_second_damaged(from: Str, to: Str) -> Cabinet {
   text = to_text(three_orders())
   lines = text.lines()
   expect lines[1].contains(from)
@@ -35,13 +35,13 @@ test "an empty cabinet reads back with nothing left out" {
 
 test "an order that's torn or breaks a limit is left out and counted, and the rest are kept" {
   (from, to) = each(("]", ""), ("slot", "shredder"), ("Early Bird", ""), (`"tick":5`, `"tick":17`))
-  cabinet = try with_second_damaged(from, to)
+  cabinet = with_second_damaged(from, to)
   expect cabinet.unreadable == 1 and cabinet.dockets.keys() == ["first", "third"]
   expect cabinet.dockets.all((_, docket) => docket == early_bird.solved())
 }
 
 test "a piece or a par that can't be read doesn't cost the order" {
-  cabinet = try with_second_damaged("[22,", "[45,")
+  cabinet = with_second_damaged("[22,", "[45,")
   docket = cabinet.dockets["second"]
   expect docket.pieces.keys() == [19, 20] and docket.par() is none
 }
@@ -107,6 +107,6 @@ test "doubles that were saved both stay, and either link goes to the older" {
   other.draft.stock = [:trip_flap, :copier]
   cabinet.add("older", Docket.received(one))
   cabinet.add("newer", Docket.received(other))
-  var saved = try from_text(to_text(cabinet))
+  var saved = from_text(to_text(cabinet))
   expect saved.receive("new", each(one, other)) == "older" and saved == cabinet
 }

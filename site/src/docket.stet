@@ -30,7 +30,7 @@ pub type Docket {
     @is_received == old @is_received and if @is_received { @parcel() == old @parcel() }
   }
 
-pub Docket is Json
+pub Docket is Json { is_saved = true }
 
 spec fn Docket.has_honest_par(self) -> Bool {
   if @solution is some(pieces) { solves(@draft, pieces) } else { true }

@@ -6,6 +6,7 @@ import ./draft { Draft }
 import ./grid { Direction, Square }
 import ./helpers { at, plain }
 import ./inquiry { Mailbag }
+import ./link
 import ./machine { Pieces }
 import ./order { Order, Wish }
 import ./plan
@@ -40,6 +41,10 @@ pub fn five_belts() -> Pieces {
 
 pub fn parcel() -> Parcel {
   Parcel { wording: Wording { title: "Early Bird" }, draft: draft(), solution: three_belts() }
+}
+
+pub fn link_titled(title: Str) -> Text {
+  "/#{link.write(Parcel { ..parcel(), wording: Wording { title } })}"
 }
 
 // The order as its author has it, once they've solved it with three belts.

@@ -1,4 +1,7 @@
 // When two links hold the same order, as far as a player can tell.
+import codec
+import json { Json }
+import sha256
 import ./docket { Parcel }
 import ./frame { Post }
 import ./inquiry { Mailbag }
@@ -16,6 +19,8 @@ pub type Likeness {
   mailbags: List<Mailbag>,
 }
 
+Likeness is Json
+
 pub fn Likeness.of(parcel: Parcel) -> Likeness {
   draft = parcel.draft
   Likeness {
@@ -27,6 +32,8 @@ pub fn Likeness.of(parcel: Parcel) -> Likeness {
     mailbags: draft.mailbags.map(mailbag => Mailbag { ..mailbag, post: in_order(mailbag.post) }),
   }
 }
+
+pub fn Likeness.fingerprint(self) -> Text { codec.hex(sha256.sha256(json.encode(self))) }
 
 fn in_order(post: [Post]) -> List<Post> { post.sorted_by(rank) }
 

@@ -7,6 +7,7 @@ import ./room { Piece }
 
 // The maps are keyed by a level's id.
 pub data Logbook is Json {
+  // Only older saves have this. The workshop now keeps it under a key of its own.
   open_level: Text = "",
   machines: Map<Text, Map<Square, Piece>> = Map(),
   fewest_pieces: Map<Text, Int> = Map(),

@@ -56,6 +56,23 @@ pub fn open_own(tab: BrowserTab, number: Int) {
   dismiss(tab, css(".your-orders li:nth-child({number}) .entry"))
 }
 
+pub fn titles_listed(tab: BrowserTab) -> List<Text> {
+  own_orders(tab).chunks(2).map(row => copy row[0])
+}
+
+// All that the page has saved, by key.
+pub fn saves(tab: BrowserTab) -> Map<Text, Text> {
+  Map.of(
+    tab.stored_keys(:local),
+    key => (key, tab.stored(:local, key) else panic("a key is empty")),
+  )
+}
+
+// The key of the first order that was written or received on the page.
+pub fn first_orders_key(tab: BrowserTab) -> Text? {
+  tab.stored_keys(:local).first_where(key => key.starts_with("orders/1/"))
+}
+
 // Copies the open order's link, and gives it without the site's name.
 pub fn sent_from(tab: BrowserTab) -> Text {
   tab.click("Copy link")

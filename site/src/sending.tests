@@ -78,11 +78,11 @@ test "a link that's cut off or forged is refused in words, and changes nothing" 
   }
 
   tab = early_bird.open()
-  before = ["logbook", "orders"].map(key => tab.stored(:local, key))
+  before = player.saves(tab)
   tab.visit("/#{text}")
   expect tab.has_text(css("dialog"), words)
   tab.click("OK")
-  expect ["logbook", "orders"].map(key => tab.stored(:local, key)) == before
+  expect player.saves(tab) == before
   expect figures(tab) == ["3", "3", "3"]
 }
 

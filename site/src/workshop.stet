@@ -3,9 +3,9 @@ import page
 import storage
 import extra/undo
 import widgets/toasts
-import ./cabinet { Cabinet }
 import ./docket { Docket, Parcel }
 import ./draft { Draft }
+import ./filing { filing }
 import ./flaws { puzzle_of }
 import ./grid { Square }
 import ./levels
@@ -29,16 +29,14 @@ live saved = storage.slot(
   on.outside_change: follow_other_tab(),
 )
 
-live filed = storage.slot(
-  "orders",
-  Cabinet(),
-  from_text: cabinet.from_text,
-  to_text: cabinet.to_text,
-  on.outside_change: follow_other_tab(),
-)
+live filed = filing(on.outside_change: follow_other_tab())
 
-pub live dockets = @filed.value.dockets
-pub var open_id: Text = or_first_level(@saved.value.open_level)
+// This isn't in the logbook, or opening an order could undo another tab's work on one of the
+// twelve.
+live last_opened = storage.slot<Text>("open", "")
+
+pub live dockets = @filed.orders.dockets
+pub var open_id: Text = or_first_level(@last_opened.found else @saved.value.open_level)
 pub live docket: Docket? = @dockets.get(@open_id)
 
 // This is none while one of the player's own orders is open.
@@ -85,10 +83,10 @@ task warn_of_lost_work {
 }
 
 task warn_of_lost_orders {
-  run while @filed.value.unreadable > 0
+  run while @filed.orders.unreadable > 0
 
   toasts.show(
-    "{@filed.value.unreadable} of your orders couldn’t be read, and had to be left out.",
+    "{@filed.orders.unreadable} of your orders couldn’t be read, and had to be left out.",
     kind: :warning,
     duration: 0s,
   )
@@ -105,23 +103,20 @@ pub fn open(take id: Text) {
   @open_id = id
   @is_editing = false
   @tool = :lay(:belt)
-  @saved.change(it => it.open_level = id)
+  @last_opened.set(id)
   load_machine()
   @edits.clear()
   if @shelf.swap_remove(id) is some(left) and left.pieces == @machine.pieces { @edits = left.edits }
 }
 
 pub fn write_order() {
-  (id, written) = (page.uuid(), Docket.written(@sheet.wording, @draft))
-  @filed.change(it => it.add(id, written))
+  id = page.uuid()
+  @filed.add(id, Docket.written(@sheet.wording, @draft))
   open(id)
   set_editing(true)
 }
 
-pub fn receive(parcel: Parcel) {
-  new_id = page.uuid()
-  open(@filed.change(it => it.receive(new_id, parcel)))
-}
+pub fn receive(parcel: Parcel) { open(@filed.receive(parcel)) }
 
 pub fn set_editing(is_on: Bool) {
   if is_on == @is_editing { return }
@@ -153,12 +148,18 @@ pub fn revise(make_change: fn(edit Draft)) {
 }
 
 pub fn delete_order(id: Str) {
-  @filed.change(it => it.delete(id))
+  @filed.delete(id)
+  leave_deleted_orders()
+}
+
+// An order that's received again has the same id, and mustn't get its old Undo back.
+fn leave_deleted_orders() {
   open(or_first_level(@open_id))
+  @shelf.retain((id, _) => or_first_level(id) == id)
 }
 
 fn follow_other_tab() {
-  open(or_first_level(@open_id))
+  leave_deleted_orders()
   if @sheet.saved_machine.pieces != @machine.pieces { @edits.clear() }
   if @sheet.draft != @draft or @sheet.saved_machine != @machine { load_machine() }
 }
@@ -244,10 +245,7 @@ fn note_change() {
   }
 }
 
-fn change_docket(make_change: pure fn(edit Docket)) {
-  id = @open_id
-  @filed.change(it => it.change(id, make_change))
-}
+fn change_docket(make_change: pure fn(edit Docket)) { @filed.change(@open_id, make_change) }
 
 table excuse(refusal: Refusal) -> Str {
   :fixture      => "That’s bolted to the floor."

@@ -22,7 +22,7 @@ test "Early Bird can be written by keyboard, and its par follows the author's be
   }
 
   tab.type("Tray A by tick", "2")
-  saved = try cabinet.from_text(try tab.stored(:local, "orders"))
+  saved = cabinet.from_text(player.saves(tab)[try player.first_orders_key(tab)])
   expect saved.dockets.value_at(0).draft == early_bird.draft() and figures(tab) == ["0", "–", "–"]
 
   tab.press_in("Play the order", "enter")

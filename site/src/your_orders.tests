@@ -53,10 +53,12 @@ test "an order that can't be read is left out with a notice, even if it was the 
   tab = early_bird.open()
   tab.click("Write an order")
   expect not tab.is_visible(notice)
-  text = try tab.stored(:local, "orders")
+  torn_key = try player.first_orders_key(tab)
   later = open_blank_tab(browser: "later")
-  later.store(:local, "logbook", try tab.stored(:local, "logbook"))
-  later.store(:local, "orders", text[..text.size - 20])
+  for key, text in player.saves(tab) {
+    later.store(:local, key, if key == torn_key { text[..text.size - 20] } else { text[..] })
+  }
+
   later.visit("/")
   expect later.is_visible(notice) and later.is_visible("Order no. 1")
   expect own_orders(later) == ["Early Bird", "Written by you · par 3 · your best 3"]
