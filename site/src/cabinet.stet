@@ -82,6 +82,13 @@ pub fn Cabinet.receive(edit self, new_id: Str, parcel: Parcel) -> Text {
     identical(self, old self)
   }
 
+  // Of doubles that were saved, it goes to the older, so every link to them goes to the same one.
+  claim every index, entry in (old @dockets).entry_list() {
+    if entry.key == result {
+      every earlier in 0..index { not is_received_as((old @dockets).value_at(earlier), parcel) }
+    }
+  }
+
   for id, docket in @dockets {
     if came_from(docket, parcel) { return id }
   }
