@@ -85,6 +85,7 @@ pub helper filing(on.outside_change) {
     run while @drawers.any((_, drawer) => not drawer.is_saved)
     restart on @drawers
 
+    // Unlike a plain toast, one that is awaited goes when this task stops.
     notice = "Your changes couldn’t be saved on this device."
     _ = await toasts.show_with_button(notice, "OK", kind: :error, duration: 0s)
   }
