@@ -5,7 +5,7 @@ with test_tabs
 
 test "the first order is on the desk when the page opens" {
   tab = open_tab("/")
-  expect tab.texts(css(".slip h2")) == ["Yesterday’s Post"]
+  expect player.title_in(tab) == "Yesterday’s Post"
   expect tab.texts(css(".slip li"))
     == ["Post a plain question at tick 5", "Tray A a plain question by tick 4"]
 }

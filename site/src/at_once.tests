@@ -4,7 +4,7 @@
 import random
 import test_tabs { BrowserTab, css, open_blank_tab }
 import ./early_bird { link_titled }
-import ./player { dismiss, figures, titles_listed }
+import ./player { figures, title_in, titles_listed }
 
 with test_tabs
 
@@ -32,8 +32,6 @@ fn Tabs.settle(edit self) {
   }
 }
 
-fn title_in(tab: BrowserTab) -> Text { tab.texts(css(".slip h2"))[0] }
-
 test "four links that are opened at once are all kept, and one that's deleted stays deleted" {
   titles = ["One", "Two", "Three", "Four"]
   var tabs = Tabs(5)
@@ -46,8 +44,7 @@ test "four links that are opened at once are all kept, and one that's deleted st
   later = tabs.all[4]
   later.visit("/")
   expect titles_listed(later).sorted() == ["Four", "One", "Three", "Two"]
-  for control in ["Your orders", "Delete Two"] { later.click(control) }
-  dismiss(later, "Delete")
+  player.delete_titled(later, "Two")
   tabs.settle()
   for tab in tabs.all {
     tab.reload()
@@ -75,7 +72,7 @@ fn carry_out(tab: BrowserTab, work: Work, round: Int) {
   match work {
     :build_in_a_level | :build => tab.press_in(player.square("A1"), "enter")
     :score_a_level => {
-      player.lay(tab, "F3", "right right down")
+      player.finish_first_machine(tab)
       player.start(tab)
       tab.click("Pause")
     }
@@ -88,11 +85,7 @@ fn carry_out(tab: BrowserTab, work: Work, round: Int) {
       tab.click("Write an order")
       tab.click("Play the order")
     }
-    :delete => {
-      tab.click("Your orders")
-      tab.click(css(".your-orders li:nth-child(2) .icon"))
-      for control in ["Delete", "Close"] { dismiss(tab, control) }
-    }
+    :delete => player.delete_own(tab, 2)
   }
 }
 
@@ -138,8 +131,7 @@ test "an order that two tabs put in different places is still changed and delete
   first.press_in(player.square("A1"), "enter")
   tabs.settle()
   expect figures(second) == ["1", "3", "–"] and titles_listed(second).sorted() == ["One", "Two"]
-  for control in ["Your orders", "Delete One"] { first.click(control) }
-  dismiss(first, "Delete")
+  player.delete_titled(first, "One")
   tabs.settle()
   expect titles_listed(second) == ["Two"]
 }

@@ -1,5 +1,5 @@
-import test_tabs { BrowserTab, css, open_blank_tab, open_tab }
-import ./player { drag_along, hold_along, lay, square, standing_on }
+import test_tabs { css, open_tab }
+import ./player { drag_along, hold_along, lay, open_touch_tab, square, standing_on }
 
 with test_tabs
 
@@ -32,13 +32,6 @@ test "a drag that's let go outside the room ends there" {
   tab.point_at(square("G5"), 15.0, 15.0)
   expect standing_on(tab, "G1") == "belt facing east"
   expect tab.count(css(".frame .chevron")) == 6
-}
-
-fn open_touch_tab() -> BrowserTab {
-  tab = open_blank_tab()
-  tab.add_touch_screen()
-  tab.visit("/")
-  tab
 }
 
 test "a touch that's canceled lays nothing, and a tap lays one piece" {
@@ -138,7 +131,7 @@ test "resetting the room brings back the machine that it came with, and can be u
 
 test "a reset can still be undone after a look at another order" {
   tab = open_tab("/")
-  lay(tab, "F3", "right right down")
+  player.finish_first_machine(tab)
   for control in ["Reset the room", "Order 2", "Order 1"] { tab.click(control) }
   tab.press("ctrl+z")
   expect standing_on(tab, "F3") == "belt facing east"

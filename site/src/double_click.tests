@@ -82,7 +82,7 @@ test "a double click on a refused link's OK lays no belt" {
 test "a double tap on Next order doesn't build in the room that scrolls under it" {
   tab = open_tab("/")
   tab.resize(390, 844)
-  player.lay(tab, "F3", "right right down")
+  player.finish_first_machine(tab)
   player.start(tab)
   tab.scroll_by(css(".verdict"), 0.0, spot_on(tab, "Next order").y - 560.0)
   spot = spot_on(tab, "Next order", is_touch: true)

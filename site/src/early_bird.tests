@@ -39,6 +39,10 @@ pub fn five_belts() -> Pieces {
   belts([(19, :north), (10, :east), (11, :east), (12, :south), (22, :east)])
 }
 
+// These build those two machines on the page.
+pub fn lay_three_belts(tab: BrowserTab) { player.lay(tab, "B3", "right right right right") }
+pub fn lay_five_belts(tab: BrowserTab) { player.lay(tab, "B3", "up right right down right right") }
+
 pub fn parcel() -> Parcel {
   Parcel { wording: Wording { title: "Early Bird" }, draft: draft(), solution: three_belts() }
 }

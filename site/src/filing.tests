@@ -1,6 +1,6 @@
 import test_tabs { BrowserTab, css, open_blank_tab, open_tab }
 import ./early_bird { link_titled }
-import ./player { dismiss, figures, square, standing_on, titles_listed }
+import ./player { figures, square, standing_on, titles_listed }
 
 with test_tabs
 
@@ -17,16 +17,11 @@ fn line_for(title: Str) -> Text {
   early_bird.saved().replace("early-bird", title).replace("Early Bird", title)
 }
 
-fn delete(tab: BrowserTab, title: Str) {
-  for control in ["Your orders", "Delete {title}"] { tab.click(control) }
-  for control in ["Delete", "Close"] { dismiss(tab, control) }
-}
-
 test "an older save keeps its orders in their places, and new ones follow as they come" {
   tab = open_older_save(["Cat", "Bee", "Ant"].map(title => line_for(title)))
-  expect tab.texts(css(".slip h2")) == ["Ant"] and figures(tab) == ["3", "3", "3"]
+  expect player.title_in(tab) == "Ant" and figures(tab) == ["3", "3", "3"]
   tab.press_in(square("A1"), "enter")
-  delete(tab, "Bee")
+  player.delete_titled(tab, "Bee")
   tab.click("Write an order")
   var wanted: List<Text> = ["Cat", "Ant", "Ant"]
   for number in reverse 0..10 {
@@ -35,7 +30,7 @@ test "an older save keeps its orders in their places, and new ones follow as the
   }
 
   tab.reload()
-  expect titles_listed(tab) == wanted and tab.texts(css(".slip h2")) == ["No. 0"]
+  expect titles_listed(tab) == wanted and player.title_in(tab) == "No. 0"
   player.open_own(tab, 2)
   expect figures(tab) == ["4", "3", "3"]
 }
@@ -63,7 +58,7 @@ test "what couldn't be saved is reported, and is saved at the next change that h
   expect not tab.is_visible(notice)
   tab.reload()
   player.open_own(tab, 2)
-  expect tab.texts(css(".slip h2")) == ["Bee"] and figures(tab) == ["2", "3", "–"]
+  expect player.title_in(tab) == "Bee" and figures(tab) == ["2", "3", "–"]
 }
 
 test "a change keeps what another tab saved while this one wasn't listening" {
@@ -78,7 +73,7 @@ test "an order that's deleted and received again starts afresh, with nothing to 
   tab = open_tab(link_titled("Bee"))
   tab.press_in(square("A1"), "enter")
   tab.click("Reset the room")
-  delete(if each(true, false) { tab } else { open_tab("/") }, "Bee")
+  player.delete_titled(if each(true, false) { tab } else { open_tab("/") }, "Bee")
   tab.visit(link_titled("Bee"))
   expect figures(tab) == ["0", "3", "–"] and tab.is_disabled("Undo")
 }

@@ -2,13 +2,10 @@
 import test_tabs { BrowserTab, css, open_blank_tab, open_tab, wait }
 import ./cabinet { Cabinet }
 import ./docket { Docket }
-import ./early_bird
+import ./early_bird { lay_five_belts, lay_three_belts }
 import ./player { figures, lay, own_orders, sent_from, square, standing_on, verdict }
 
 with test_tabs
-
-const three_belts = "right right right right"
-const five_belts = "up right right down right right"
 
 // The author is editing Early Bird, which has a par of 3 and no pieces laid.
 fn taken_apart() -> BrowserTab {
@@ -19,9 +16,9 @@ fn taken_apart() -> BrowserTab {
   tab
 }
 
-fn build(tab: BrowserTab, arrows: Str) {
+fn build(tab: BrowserTab, lay_belts: fn(BrowserTab)) {
   tab.click("Play the order")
-  lay(tab, "B3", arrows)
+  lay_belts(tab)
   tab.click("Edit the order")
 }
 
@@ -77,7 +74,7 @@ test "a later deadline keeps the par, but doesn't bring back one that a sooner o
 
 test "a crate may cover the machine in the room, but not the one that made the par" {
   tab = taken_apart()
-  build(tab, five_belts)
+  build(tab, lay_five_belts)
   tab.press_in(square("C2"), "enter")
   expect standing_on(tab, "C2") == "crate" and figures(tab)[0] == "4"
   expect_par(tab, 3)
@@ -113,7 +110,7 @@ test "less stock or a bolted belt still withdraws the par" {
 
 test "a second mailbag withdraws the par, and a start while editing wins it back" {
   tab = taken_apart()
-  build(tab, three_belts)
+  build(tab, lay_three_belts)
   tab.click("Add a mailbag")
   expect_par(tab, none)
   player.start(tab)
@@ -128,7 +125,7 @@ test "a crate clears the verdict and stops the playback, and the par can still b
   tab = open_tab("/")
   tab.store(:local, "orders", cabinet.to_text(orders))
   player.open_own(tab, 1)
-  build(tab, five_belts)
+  build(tab, lay_five_belts)
   player.start(tab)
   expect tab.is_visible("Pause")
   tab.press_in(square("I1"), "enter")
@@ -136,7 +133,7 @@ test "a crate clears the verdict and stops the playback, and the par can still b
   expect figures(tab) == ["5", "5", "5"]
 
   for control in ["Play the order", "Reset the room"] { tab.click(control) }
-  build(tab, three_belts)
+  build(tab, lay_three_belts)
   player.start(tab)
   expect_par(tab, 3)
 }

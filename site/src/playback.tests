@@ -5,8 +5,6 @@ with test_tabs
 
 const idle = "What will come out?"
 
-fn solve_first(tab: BrowserTab) { player.lay(tab, "F3", "right right down") }
-
 test "the first machine fits, but fails the order until it's finished" {
   tab = open_tab("/")
   expect tab.texts(css(".outcome")) == ["Nothing", "A plain question"]
@@ -17,18 +15,18 @@ test "the first machine fits, but fails the order until it's finished" {
   ]
   expect not tab.is_visible("Next order")
 
-  solve_first(tab)
+  player.finish_first_machine(tab)
   player.start(tab)
   expect player.verdict(tab) == ["Delivered", "One history fits, and it fills the order."]
   expect tab.is_visible("Nothing out, a plain question in: Contradiction")
   expect tab.is_visible("A plain question out, a plain question in: Fits, and delivers")
   tab.click("Next order")
-  expect tab.texts(css(".slip h2")) == ["By Return of Post"] and tab.is_visible(idle)
+  expect player.title_in(tab) == "By Return of Post" and tab.is_visible(idle)
 }
 
 test "the letter is seen to be delivered before it arrives, and then to go down the chute" {
   tab = open_tab("/")
-  solve_first(tab)
+  player.finish_first_machine(tab)
   player.start(tab)
   expect place_of_letter(tab).contains("450px 250px")
   wait(tick_time * 4 + 100ms)
@@ -62,7 +60,7 @@ test "each mailbag's candidates are tried separately" {
 
 test "changing the machine withdraws its verdict, even one that's still on its way" {
   tab = open_tab("/")
-  solve_first(tab)
+  player.finish_first_machine(tab)
   tab.click("Start the machine")
   wait(each(150ms, 2s))
   tab.click(each("Undo", "Reset the room", "Order 2"))

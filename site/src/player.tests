@@ -1,5 +1,12 @@
 // What a player does on the page. Squares go by names such as "C2".
-import test_tabs { BrowserTab, becomes_true, css, wait }
+import test_tabs { BrowserTab, becomes_true, css, open_blank_tab, wait }
+
+pub fn open_touch_tab() -> BrowserTab {
+  tab = open_blank_tab()
+  tab.add_touch_screen()
+  tab.visit("/")
+  tab
+}
 
 pub fn square(name: Str) -> Text { css(".squares [aria-label^={name}]") }
 
@@ -26,6 +33,9 @@ pub fn lay(tab: BrowserTab, start: Str, arrows: Str) {
   for arrow in arrows.words() { tab.press("shift+{arrow}") }
 }
 
+// Lays the three belts that Order 1 lacks, which solves it at par.
+pub fn finish_first_machine(tab: BrowserTab) { lay(tab, "F3", "right right down") }
+
 // Starts the machine, and waits until the verdict is in and the first history is at tick 0.
 pub fn start(tab: BrowserTab) {
   tab.click("Start the machine")
@@ -33,6 +43,11 @@ pub fn start(tab: BrowserTab) {
 }
 
 pub fn verdict(tab: BrowserTab) -> List<Text> { tab.texts(css(".verdict > h2, .verdict > p")) }
+
+pub fn title_in(tab: BrowserTab) -> Text {
+  [title] = tab.texts(css(".slip h2")) else panic("the slip doesn't show just one title")
+  title
+}
 
 // The pieces that are laid, the par and the best score.
 pub fn figures(tab: BrowserTab) -> List<Text> { tab.texts(css(".slip dd")) }
@@ -54,6 +69,17 @@ pub fn own_orders(tab: BrowserTab) -> List<Text> {
 pub fn open_own(tab: BrowserTab, number: Int) {
   tab.click("Your orders")
   dismiss(tab, css(".your-orders li:nth-child({number}) .entry"))
+}
+
+pub fn delete_titled(tab: BrowserTab, title: Str) { delete_by(tab, "Delete {title}") }
+
+pub fn delete_own(tab: BrowserTab, number: Int) {
+  delete_by(tab, css(".your-orders li:nth-child({number}) .icon"))
+}
+
+fn delete_by(tab: BrowserTab, bin: Str) {
+  for control in ["Your orders", bin] { tab.click(control) }
+  for control in ["Delete", "Close"] { dismiss(tab, control) }
 }
 
 pub fn titles_listed(tab: BrowserTab) -> List<Text> {

@@ -47,7 +47,7 @@ test "a history is played with its own mailbag's post" {
 
 test "a letter leaves its tray's label clear, as it lands and afterward" {
   tab = open_tab("/")
-  player.lay(tab, "F3", "right right down")
+  player.finish_first_machine(tab)
   player.start(tab)
   for (tick, place) in [("4", ".letter"), ("12", ".delivered")] {
     tab.type("Tick", tick)

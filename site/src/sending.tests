@@ -6,7 +6,7 @@ import ./helpers { at, plain }
 import ./inquiry { Mailbag }
 import ./levels
 import ./order { Order, Wish }
-import ./player { figures, lay, own_orders, sent_from, square, standing_on }
+import ./player { figures, own_orders, sent_from, square, standing_on }
 import ./room { Piece }
 import ./wording { Wording }
 
@@ -23,7 +23,7 @@ test "a link outlasts the machine, opens unsolved, and leads back to the player'
   address = sent_from(author)
 
   friend = open_tab(address, browser: "friend")
-  expect friend.texts(css(".slip h2")) == [title] and figures(friend) == ["0", "3", "–"]
+  expect player.title_in(friend) == title and figures(friend) == ["0", "3", "–"]
   friend.press_in(square("A1"), "enter")
   friend.click("Order 2")
   friend.visit(address)
@@ -48,7 +48,7 @@ test "a received order is passed on as it came, and can be copied but not edited
   address = "/#{link.write(Parcel { ..early_bird.parcel(), solution: early_bird.five_belts() })}"
   tab = open_tab(address)
   expect sent_from(tab) == address and not tab.is_visible("Edit the order")
-  lay(tab, "B3", "right right right right")
+  early_bird.lay_three_belts(tab)
   player.start(tab)
   expect figures(tab) == ["3", "5", "3"] and sent_from(tab) == address
   tab.click("Reset the room")
@@ -60,7 +60,7 @@ test "a received order is passed on as it came, and can be copied but not edited
 
 test "a reload doesn't bring back a received order that was deleted" {
   tab = open_tab("/#{link.write(early_bird.parcel())}")
-  for control in ["Your orders", "Delete Early Bird", "Delete"] { tab.click(control) }
+  player.delete_titled(tab, "Early Bird")
   tab.reload()
   expect own_orders(tab).is_empty()
 }
@@ -136,7 +136,7 @@ test "an order arrives once, though its stock was set again or a needed stamp wa
 
   player.start(author)
   friend = open_tab(first, browser: "friend")
-  lay(friend, "B3", "right right right right")
+  early_bird.lay_three_belts(friend)
   player.start(friend)
   friend.visit(sent_from(author))
   expect figures(friend) == ["3", "3", "3"] and sent_from(friend) == first

@@ -1,5 +1,5 @@
 // The room in a small window, where a drag on it builds and a swipe beside it has to scroll.
-import test_tabs { BrowserTab, css, open_blank_tab, open_tab }
+import test_tabs { BrowserTab, css, open_tab }
 import ./early_bird
 import ./player { figures, square, standing_on }
 
@@ -9,10 +9,8 @@ const room = css(".frame")
 const strip = 64.0
 
 fn editing_by_touch() -> BrowserTab {
-  tab = open_blank_tab()
-  tab.add_touch_screen()
+  tab = player.open_touch_tab()
   tab.store(:local, "orders", early_bird.saved())
-  tab.visit("/")
   player.open_own(tab, 1)
   tab.press_in("Edit the order", "enter")
   tab

@@ -1,6 +1,6 @@
 import random
-import test_tabs { BrowserTab, css, open_tab, wait }
-import ./player { lay, square, standing_on }
+import test_tabs { BrowserTab, open_tab, wait }
+import ./player { figures, lay, square, standing_on }
 
 with test_tabs
 
@@ -18,18 +18,18 @@ test "each level's machine, and the level that's open, outlast a reload" {
 test "only a machine that works is scored, and the best score is kept" {
   tab = open_tab("/")
   player.start(tab)
-  expect tab.texts(css(".slip dd")) == ["4", "7", "–"]
+  expect figures(tab) == ["4", "7", "–"]
 
-  lay(tab, "F3", "right right down")
+  player.finish_first_machine(tab)
   lay(tab, "A1", "right")
   player.start(tab)
-  expect tab.texts(css(".slip dd")) == ["9", "7", "9"] and tab.is_visible("Order 1 solved")
+  expect figures(tab) == ["9", "7", "9"] and tab.is_visible("Order 1 solved")
   tab.click("Undo")
   player.start(tab)
   tab.click("Redo")
   player.start(tab)
   tab.reload()
-  expect tab.texts(css(".slip dd")) == ["9", "7", "7"] and tab.is_visible("Order 1 solved at par")
+  expect figures(tab) == ["9", "7", "7"] and tab.is_visible("Order 1 solved at par")
 }
 
 test "two tabs on different levels keep each other's work" {
@@ -48,7 +48,7 @@ test "two tabs on different levels keep each other's work" {
 test "another tab's change to this machine stops it, and can't be undone from here" {
   first = open_tab("/")
   second = open_tab("/")
-  lay(first, "F3", "right right down")
+  player.finish_first_machine(first)
   first.click("Start the machine")
   lay(second, "F3", "up")
   wait(2s)
@@ -72,7 +72,7 @@ test "saved pieces that break a level's rules are left out" {
 
 test "a saved piece that can't be read doesn't cost another order its machine or its score" {
   tab = open_tab("/")
-  lay(tab, "F3", "right right down")
+  player.finish_first_machine(tab)
   player.start(tab)
   tab.click("Order 2")
   tab.click("Reply stamper")
@@ -82,7 +82,7 @@ test "a saved piece that can't be read doesn't cost another order its machine or
   expect text.contains("stamper")
   tab.store(:local, "logbook", text.replace("stamper", "shredder"))
   tab.reload()
-  expect tab.texts(css(".slip dd")) == ["7", "7", "7"]
+  expect figures(tab) == ["7", "7", "7"]
 }
 
 test "the player is told if none of their work can be read" {
@@ -98,7 +98,7 @@ test "a level can still be solved when the storage is damaged or full" {
   tab = open_tab("/")
   if each(true, false) { tab.store(:local, "logbook", "torn") } else { tab.set_storage_full(true) }
   tab.reload()
-  lay(tab, "F3", "right right down")
+  player.finish_first_machine(tab)
   player.start(tab)
   expect player.verdict(tab)[0] == "Delivered"
 }
@@ -109,9 +109,7 @@ type Move = build | reset | undo | redo | go_to_other_order | build_in_other_tab
 
 data Versions { past: List<Text> = [], future: List<Text> = [] }
 
-fn version_in(tab: BrowserTab) -> Text {
-  "{standing_on(tab, "A1")}, of {tab.texts(css(".slip dd"))[0]} pieces"
-}
+fn version_in(tab: BrowserTab) -> Text { "{standing_on(tab, "A1")}, of {figures(tab)[0]} pieces" }
 
 test "Undo and Redo reach each version of an order since another tab last changed it" {
   set_time_limit(2m)

@@ -1,5 +1,5 @@
 // Whole sessions of writing an order on the page.
-import test_tabs { BrowserTab, css, open_blank_tab, open_tab }
+import test_tabs { BrowserTab, css, open_tab }
 import ./cabinet
 import ./early_bird
 import ./player { figures, lay, own_orders, square, standing_on, verdict }
@@ -26,12 +26,12 @@ test "Early Bird can be written by keyboard, and its par follows the author's be
   expect saved.dockets.value_at(0).draft == early_bird.draft() and figures(tab) == ["0", "–", "–"]
 
   tab.press_in("Play the order", "enter")
-  lay(tab, "B3", "up right right down right right")
+  early_bird.lay_five_belts(tab)
   player.start(tab)
   expect tab.count(css(".finding")) == 2 and verdict(tab)[0] == "Delivered"
   expect figures(tab) == ["5", "5", "5"]
   tab.click("Reset the room")
-  lay(tab, "B3", "right right right right")
+  early_bird.lay_three_belts(tab)
   player.start(tab)
   expect figures(tab) == ["3", "3", "3"]
 }
@@ -84,13 +84,12 @@ test "an order with no chute keeps its machine, and can be built in and copied" 
 test "changing a copy and deleting it leaves every other order as it was" {
   tab = early_bird.open()
   tab.click("Order 1")
-  lay(tab, "F3", "right right down")
+  player.finish_first_machine(tab)
   player.start(tab)
   tab.click("Write an order")
   use_on(tab, "Tray A", "F3")
   expect standing_on(tab, "H4") == "bare floor"
-  for control in ["Your orders", "Delete Yesterday’s Post"] { tab.click(control) }
-  for control in ["Delete", "Close"] { player.dismiss(tab, control) }
+  player.delete_titled(tab, "Yesterday’s Post")
   expect standing_on(tab, "H4") == "tray A" and standing_on(tab, "F3") == "belt facing east"
   expect figures(tab) == ["7", "7", "7"]
   expect own_orders(tab) == ["Early Bird", "Written by you · par 3 · your best 3"]
@@ -117,10 +116,8 @@ test "a digit that's typed in a list of ticks doesn't pick a tool" {
 }
 
 test "the busiest order can be edited by touch, on a phone" {
-  tab = open_blank_tab()
-  tab.add_touch_screen()
+  tab = player.open_touch_tab()
   tab.resize(320, 700)
-  tab.visit("/")
   for control in ["Order 12", "Write an order", "Add a mailbag", "Tray B", square("A1")] {
     tab.tap(control)
   }

@@ -1,20 +1,25 @@
-import test_tabs { css, open_blank_tab, open_tab }
+import test_tabs { BrowserTab, css, open_blank_tab, open_tab }
 import ./early_bird
 import ./player { dismiss, figures, lay, own_orders, standing_on }
 
 with test_tabs
 
+// A copy of Order 1 has no belts to begin with, so it takes all seven.
+fn lay_whole_first_machine(tab: BrowserTab) {
+  lay(tab, "B2", "down right right right right right right down")
+}
+
 test "a copy is unsolved and empty, and is saved with a machine and a score of its own" {
   tab = open_tab("/")
   expect own_orders(tab).is_empty()
-  lay(tab, "F3", "right right down")
+  player.finish_first_machine(tab)
   player.start(tab)
   tab.click("Write an order")
   tab.reload()
   expect figures(tab) == ["0", "–", "–"] and standing_on(tab, "H4") == "tray A"
   expect own_orders(tab) == ["Yesterday’s Post", "Written by you"]
 
-  lay(tab, "B2", "down right right right right right right down")
+  lay_whole_first_machine(tab)
   player.start(tab)
   expect player.verdict(tab)[0] == "Delivered" and not tab.is_visible("Next order")
   lay(tab, "A1", "right")
@@ -39,9 +44,9 @@ test "deleting asks first, and takes the order from every tab that has it open" 
   player.start(other)
   for control in ["Your orders", "Delete Early Bird"] { tab.click(control) }
   dismiss(tab, "Cancel")
-  expect other.texts(css(".slip h2")) == ["Early Bird"]
-  tab.click("Delete Early Bird")
-  for control in ["Delete", "Close"] { dismiss(tab, control) }
+  expect player.title_in(other) == "Early Bird"
+  dismiss(tab, "Close")
+  player.delete_titled(tab, "Early Bird")
   for either in [tab, other] {
     expect own_orders(either).is_empty() and figures(either) == ["4", "7", "–"]
     expect either.is_visible("What will come out?")
@@ -83,7 +88,7 @@ test "an order can be written and played when the storage is full" {
   tab.click("Write an order")
   tab.click("Order 2")
   player.open_own(tab, 1)
-  lay(tab, "B2", "down right right right right right right down")
+  lay_whole_first_machine(tab)
   player.start(tab)
   expect figures(tab) == ["7", "7", "7"] and tab.is_visible("Written by you")
 }
