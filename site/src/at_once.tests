@@ -96,7 +96,7 @@ test "receiving orders loses nothing that any tab does meanwhile, whichever save
   works.extend(Work.all)
   rng.shuffle(edit works)
   worker = tabs.all[busy]
-  worker.store(:local, "orders", early_bird.saved())
+  early_bird.save_in(worker, early_bird.each_form(), early_bird.solved())
   worker.visit(link_titled("One"))
   tabs.settle()
   for round, work in works {

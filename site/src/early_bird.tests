@@ -59,17 +59,37 @@ pub fn solved() -> Docket {
   docket
 }
 
-// What's stored under "orders" when that's the only one.
-pub fn saved() -> Text {
+// An order as a line of a save.
+pub fn line_of(id: Str, docket: Docket) -> Text {
   var orders = Cabinet()
-  orders.add("early-bird", solved())
+  orders.add(id, docket)
   cabinet.to_text(orders)
 }
 
-// A tab in which the author has that order open.
-pub fn open() -> BrowserTab {
+// Today's saves give each order a key of its own, and older ones have them all under one.
+pub table SaveForm | storage_key: Str {
+  todays           | "orders/1/early-bird"
+  older            | "orders"
+}
+
+pub fn save_in(tab: BrowserTab, form: SaveForm, docket: Docket) {
+  tab.store(:local, form.storage_key, line_of("early-bird", docket))
+}
+
+// A tab in which the author has the solved order open.
+pub fn open(form: SaveForm = :todays) -> BrowserTab {
   tab = open_tab("/")
-  tab.store(:local, "orders", saved())
+  save_in(tab, form, solved())
   player.open_own(tab, 1)
   tab
 }
+
+pub fn editing(form: SaveForm = :todays) -> BrowserTab {
+  tab = open(form: form)
+  tab.click("Edit the order")
+  tab
+}
+
+// Runs a test once with each form. It's for those that read a save back, by a reload or in another
+// tab.
+pub fn each_form() -> SaveForm { each(SaveForm.todays, SaveForm.older) }

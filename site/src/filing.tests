@@ -14,7 +14,7 @@ fn open_older_save(lines: [Text]) -> BrowserTab {
 }
 
 fn line_for(title: Str) -> Text {
-  early_bird.saved().replace("early-bird", title).replace("Early Bird", title)
+  early_bird.line_of(title, early_bird.solved()).replace("Early Bird", title)
 }
 
 test "an older save keeps its orders in their places, and new ones follow as they come" {
@@ -45,7 +45,7 @@ test "an order that can't be read outlasts a link, and is dropped at the next ch
 
 test "what couldn't be saved is reported, and is saved at the next change that has room" {
   notice = "Your changes couldn’t be saved on this device."
-  tab = early_bird.open()
+  tab = early_bird.open(form: early_bird.each_form())
   expect not tab.is_visible(notice)
   tab.set_storage_full(true)
   tab.visit(link_titled("Bee"))
@@ -81,7 +81,7 @@ test "an order that's deleted and received again starts afresh, with nothing to 
 test "a link whose order has lost its par gives a whole one, and leaves the other's machine" {
   tab = open_tab(link_titled("Bee"))
   tab.press_in(square("A1"), "enter")
-  key = try player.first_orders_key(tab)
+  key = try player.newest_orders_key(tab)
   tab.store(:local, key, player.saves(tab)[key].replace("[22,", "[45,"))
   tab.visit(link_titled("Bee"))
   expect figures(tab) == ["0", "3", "–"] and titles_listed(tab) == ["Bee", "Bee"]

@@ -1,6 +1,5 @@
 // Whole sessions of dressing an order that has been solved.
 import test_tabs { BrowserTab, css, open_blank_tab, open_tab, wait }
-import ./cabinet { Cabinet }
 import ./docket { Docket }
 import ./early_bird { lay_five_belts, lay_three_belts }
 import ./player { figures, lay, own_orders, sent_from, square, standing_on, verdict }
@@ -9,7 +8,7 @@ with test_tabs
 
 // The author is editing Early Bird, which has a par of 3 and no pieces laid.
 fn taken_apart() -> BrowserTab {
-  tab = early_bird.open()
+  tab = early_bird.open(form: early_bird.each_form())
   tab.click("Reset the room")
   tab.reload()
   tab.click("Edit the order")
@@ -120,10 +119,8 @@ test "a second mailbag withdraws the par, and a start while editing wins it back
 }
 
 test "a crate clears the verdict and stops the playback, and the par can still be beaten" {
-  var orders = Cabinet()
-  orders.add("afresh", Docket.written(early_bird.parcel().wording, early_bird.draft()))
   tab = open_tab("/")
-  tab.store(:local, "orders", cabinet.to_text(orders))
+  early_bird.save_in(tab, :todays, Docket.written(early_bird.parcel().wording, early_bird.draft()))
   player.open_own(tab, 1)
   build(tab, lay_five_belts)
   player.start(tab)

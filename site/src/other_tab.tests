@@ -8,7 +8,7 @@ with test_tabs
 
 // Early Bird's room has been reset in the first tab, and the second has the order open.
 fn reset_beside_another() -> (BrowserTab, BrowserTab) {
-  first = early_bird.open()
+  first = early_bird.open(form: early_bird.each_form())
   first.click("Reset the room")
   (first, open_tab("/"))
 }
@@ -76,7 +76,7 @@ test "Undo and Redo end just when another tab changes the pieces, wherever this 
   var rng = random.new(u32(each(1, 2))), changes = List<Change>()
   changes.extend(Change.all)
   rng.shuffle(edit changes)
-  (tab, other_tab) = (early_bird.open(), open_tab("/"))
+  (tab, other_tab) = (early_bird.open(form: early_bird.each_form()), open_tab("/"))
   player.lay(tab, "A5", "right ".repeat(8))
   for round, change in changes {
     // This leaves one step to undo, and one to redo.

@@ -94,9 +94,9 @@ pub fn saves(tab: BrowserTab) -> Map<Text, Text> {
   )
 }
 
-// The key of the first order that was written or received on the page.
-pub fn first_orders_key(tab: BrowserTab) -> Text? {
-  tab.stored_keys(:local).first_where(key => key.starts_with("orders/1/"))
+// The key of the last order that was written or received, as long as there are fewer than ten.
+pub fn newest_orders_key(tab: BrowserTab) -> Text? {
+  tab.stored_keys(:local).filter(key => key.starts_with("orders/")).max()
 }
 
 // Copies the open order's link, and gives it without the site's name.

@@ -14,7 +14,7 @@ with test_tabs
 
 test "a link outlasts the machine, opens unsolved, and leads back to the player's work" {
   title = "Früh & spät #1 <b>100%</b> ✉"
-  author = early_bird.open()
+  author = early_bird.open(form: early_bird.each_form())
   author.click("Reset the room")
   author.reload()
   author.click("Edit the order")
@@ -32,7 +32,7 @@ test "a link outlasts the machine, opens unsolved, and leads back to the player'
 }
 
 test "a change takes the link away, and an earlier link leaves the changed order alone" {
-  tab = early_bird.open()
+  tab = early_bird.open(form: early_bird.each_form())
   address = sent_from(tab)
   tab.click("Edit the order")
   tab.type("Tray A by tick", "1")
@@ -77,7 +77,7 @@ test "a link that's cut off or forged is refused in words, and changes nothing" 
     else => (link.write(early), "can be solved at its par")
   }
 
-  tab = early_bird.open()
+  tab = early_bird.open(form: early_bird.each_form())
   before = player.saves(tab)
   tab.visit("/#{text}")
   expect tab.has_text(css("dialog"), words)
@@ -122,8 +122,7 @@ test "the largest order keeps its par through a finishing touch" {
 }
 
 test "an order arrives once, though its stock was set again or a needed stamp was switched on" {
-  author = early_bird.open()
-  author.click("Edit the order")
+  author = early_bird.editing()
   for part in ["Copiers", "Trip flaps", "Red stampers"] { author.type(part, "1") }
   first = sent_from(author)
   if each(true, false) {

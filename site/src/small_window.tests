@@ -10,7 +10,7 @@ const strip = 64.0
 
 fn editing_by_touch() -> BrowserTab {
   tab = player.open_touch_tab()
-  tab.store(:local, "orders", early_bird.saved())
+  early_bird.save_in(tab, :todays, early_bird.solved())
   player.open_own(tab, 1)
   tab.press_in("Edit the order", "enter")
   tab

@@ -1,14 +1,8 @@
-import test_tabs { BrowserTab, css, open_tab, wait }
-import ./early_bird
+import test_tabs { css, open_tab, wait }
+import ./early_bird { editing }
 import ./player { figures, lay, own_orders, standing_on, verdict }
 
 with test_tabs
-
-fn editing() -> BrowserTab {
-  tab = early_bird.open()
-  tab.click("Edit the order")
-  tab
-}
 
 test "an earlier deadline withdraws the verdict, the solved mark, the score and the par" {
   tab = editing()
@@ -79,7 +73,7 @@ test "a cut in stock takes the last piece laid, which Undo brings back only once
 }
 
 test "a change during a start, in this tab or another, leaves no verdict and no par" {
-  tab = editing()
+  tab = editing(form: early_bird.each_form())
   starter = if each(false, true) { open_tab("/") } else { tab }
   starter.click("Start the machine")
   tab.type("Letter 1 at tick", "4")
@@ -88,7 +82,7 @@ test "a change during a start, in this tab or another, leaves no verdict and no 
 }
 
 test "two tabs that each edit an order keep each other's work" {
-  first = editing()
+  first = editing(form: early_bird.each_form())
   second = open_tab("/")
   second.click("Write an order")
   first.type("Title", "First")

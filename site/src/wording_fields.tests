@@ -14,7 +14,7 @@ test "a new order opens for editing, and none of the twelve can be edited" {
 }
 
 test "new words are saved, and leave the verdict, the par and the score alone" {
-  tab = early_bird.open()
+  tab = early_bird.open(form: early_bird.each_form())
   player.start(tab)
   tab.click("Edit the order")
   for (field, text) in [("Title", "Worms"), ("Story", "See, <i>p.s.</i>"), ("Hint", "1 2")] {
@@ -31,8 +31,7 @@ test "new words are saved, and leave the verdict, the par and the score alone" {
 test "text that doesn't fit stays in its field, and the last that did is kept" {
   (field, most, count) =
     each(("Title", 60, 61), ("Title", 60, 0), ("Story", 400, 401), ("Hint", 400, 401))
-  tab = early_bird.open()
-  tab.click("Edit the order")
+  tab = early_bird.editing(form: early_bird.each_form())
   tab.type(field, "📮".repeat(most))
   expect not tab.has_text(css(".slip"), "Not saved")
   tab.type(field, "📮".repeat(count))

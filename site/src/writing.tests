@@ -22,7 +22,7 @@ test "Early Bird can be written by keyboard, and its par follows the author's be
   }
 
   tab.type("Tray A by tick", "2")
-  saved = cabinet.from_text(player.saves(tab)[try player.first_orders_key(tab)])
+  saved = cabinet.from_text(player.saves(tab)[try player.newest_orders_key(tab)])
   expect saved.dockets.value_at(0).draft == early_bird.draft() and figures(tab) == ["0", "–", "–"]
 
   tab.press_in("Play the order", "enter")
@@ -61,8 +61,7 @@ test "a bolted loop takes one of the author's belts for good, and lets three his
 }
 
 test "a blocked chute can't be started, and is still saved" {
-  tab = early_bird.open()
-  tab.click("Edit the order")
+  tab = early_bird.editing(form: early_bird.each_form())
   use_on(tab, "Crate", "E3")
   if each(false, true) { tab.reload() }
   expect verdict(tab) == ["This order can’t be started", "The chute has no way out."]
@@ -71,8 +70,7 @@ test "a blocked chute can't be started, and is still saved" {
 }
 
 test "an order with no chute keeps its machine, and can be built in and copied" {
-  tab = early_bird.open()
-  tab.click("Edit the order")
+  tab = early_bird.editing(form: early_bird.each_form())
   for name in ["D3", "C3"] { tab.press_in(square(name), "delete") }
   tab.reload()
   use_on(tab, "Belt", "A1")
@@ -82,7 +80,7 @@ test "an order with no chute keeps its machine, and can be built in and copied" 
 }
 
 test "changing a copy and deleting it leaves every other order as it was" {
-  tab = early_bird.open()
+  tab = early_bird.open(form: early_bird.each_form())
   tab.click("Order 1")
   player.finish_first_machine(tab)
   player.start(tab)
@@ -96,8 +94,7 @@ test "changing a copy and deleting it leaves every other order as it was" {
 }
 
 test "the mouse draws crates, which cost nothing until it's let go" {
-  tab = early_bird.open()
-  tab.click("Edit the order")
+  tab = early_bird.editing()
   player.hold_along(tab, "B1 B3")
   expect tab.count(css(".frame .crate")) == 3
   tab.press("escape")
@@ -109,8 +106,7 @@ test "the mouse draws crates, which cost nothing until it's let go" {
 }
 
 test "a digit that's typed in a list of ticks doesn't pick a tool" {
-  tab = early_bird.open()
-  tab.click("Edit the order")
+  tab = early_bird.editing()
   tab.press_in("Tray A by tick", "7")
   expect tab.attribute("Crate", "aria-pressed") == "true"
 }
@@ -135,7 +131,6 @@ test "the busiest order can be edited by touch, on a phone" {
 
 test "random clicks and keys never break the editor" {
   set_time_limit(3m)
-  tab = early_bird.open()
-  tab.click("Edit the order")
+  tab = early_bird.editing()
   tab.run_random_steps(100)
 }

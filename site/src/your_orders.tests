@@ -39,7 +39,7 @@ test "the keyboard can get back to the twelve from an order of one's own" {
 }
 
 test "deleting asks first, and takes the order from every tab that has it open" {
-  tab = early_bird.open()
+  tab = early_bird.open(form: early_bird.each_form())
   other = open_tab("/")
   player.start(other)
   for control in ["Your orders", "Delete Early Bird"] { tab.click(control) }
@@ -55,10 +55,10 @@ test "deleting asks first, and takes the order from every tab that has it open" 
 
 test "an order that can't be read is left out with a notice, even if it was the open one" {
   notice = "1 of your orders couldn’t be read, and had to be left out."
-  tab = early_bird.open()
+  tab = early_bird.open(form: early_bird.each_form())
   tab.click("Write an order")
   expect not tab.is_visible(notice)
-  torn_key = try player.first_orders_key(tab)
+  torn_key = try player.newest_orders_key(tab)
   later = open_blank_tab(browser: "later")
   for key, text in player.saves(tab) {
     later.store(:local, key, if key == torn_key { text[..text.size - 20] } else { text[..] })
