@@ -93,3 +93,12 @@ pub fn editing(form: SaveForm = :todays) -> BrowserTab {
 // Runs a test once with each form. It's for those that read a save back, by a reload or in another
 // tab.
 pub fn each_form() -> SaveForm { each(SaveForm.todays, SaveForm.older) }
+
+// The author is editing Early Bird, which has a par of 3 and no pieces laid.
+pub fn taken_apart(form: SaveForm) -> BrowserTab {
+  tab = open(form: form)
+  tab.click("Reset the room")
+  tab.reload()
+  tab.click("Edit the order")
+  tab
+}

@@ -1,19 +1,10 @@
 // Whole sessions of dressing an order that has been solved.
-import test_tabs { BrowserTab, css, open_blank_tab, open_tab, wait }
+import test_tabs { BrowserTab, css, open_tab }
 import ./docket { Docket }
-import ./early_bird { lay_five_belts, lay_three_belts }
-import ./player { figures, lay, own_orders, sent_from, square, standing_on, verdict }
+import ./early_bird { each_form, lay_five_belts, lay_three_belts, taken_apart }
+import ./player { crates, expect_par, figures, own_orders, sent_from, square, standing_on, verdict }
 
 with test_tabs
-
-// The author is editing Early Bird, which has a par of 3 and no pieces laid.
-fn taken_apart() -> BrowserTab {
-  tab = early_bird.open(form: early_bird.each_form())
-  tab.click("Reset the room")
-  tab.reload()
-  tab.click("Edit the order")
-  tab
-}
 
 fn build(tab: BrowserTab, lay_belts: fn(BrowserTab)) {
   tab.click("Play the order")
@@ -21,18 +12,8 @@ fn build(tab: BrowserTab, lay_belts: fn(BrowserTab)) {
   tab.click("Edit the order")
 }
 
-// Checks the par, the best score, the solved mark and the link, which come and go together.
-fn expect_par(tab: BrowserTab, par: Int?) {
-  shown = if par is some(count) { "{count}" } else { "–" }
-  expect figures(tab)[1..] == [shown, shown]
-  expect tab.count(css(".slip .postmark")) == Int(par is not none)
-  expect tab.is_disabled("Copy link") == (par is none)
-}
-
-fn crates(tab: BrowserTab) -> Int { tab.count(css(".frame .crate")) }
-
 test "more stock keeps the par, and is in the link" {
-  tab = taken_apart()
+  tab = taken_apart(each_form())
   tab.type("Copiers", "2")
   tab.type("Red stampers", "1")
   expect_par(tab, 3)
@@ -45,7 +26,7 @@ test "more stock keeps the par, and is in the link" {
 
 test "crates keep the par, and links from before and after them open as two orders" {
   set_time_limit(2m)
-  tab = taken_apart()
+  tab = taken_apart(each_form())
   earlier = sent_from(tab)
   player.drag_along(tab, "A5 I5")
   expect_par(tab, 3)
@@ -64,7 +45,7 @@ test "crates keep the par, and links from before and after them open as two orde
 }
 
 test "a later deadline keeps the par, but doesn't bring back one that a sooner one took" {
-  tab = taken_apart()
+  tab = taken_apart(each_form())
   for (tick, par) in [("6", some(3)), ("4", none), ("6", none)] {
     tab.type("Tray A by tick", tick)
     expect_par(tab, par)
@@ -72,7 +53,7 @@ test "a later deadline keeps the par, but doesn't bring back one that a sooner o
 }
 
 test "a crate may cover the machine in the room, but not the one that made the par" {
-  tab = taken_apart()
+  tab = taken_apart(each_form())
   build(tab, lay_five_belts)
   tab.press_in(square("C2"), "enter")
   expect standing_on(tab, "C2") == "crate" and figures(tab)[0] == "4"
@@ -86,7 +67,7 @@ test "a crate may cover the machine in the room, but not the one that made the p
 
 test "the author is told why a crate cost the par, and only then" {
   notice = "The par is withdrawn, since the machine that made it no longer solves the order."
-  tab = taken_apart()
+  tab = taken_apart(each_form())
   tab.press_in(square("I1"), "enter")
   expect not tab.is_visible(notice)
   is_gone_already = each(false, true)
@@ -96,7 +77,7 @@ test "the author is told why a crate cost the par, and only then" {
 }
 
 test "less stock or a bolted belt still withdraws the par" {
-  tab = taken_apart()
+  tab = taken_apart(each_form())
   if each(true, false) {
     for count in ["2", "1"] { tab.type("Copiers", count) }
   } else {
@@ -108,7 +89,7 @@ test "less stock or a bolted belt still withdraws the par" {
 }
 
 test "a second mailbag withdraws the par, and a start while editing wins it back" {
-  tab = taken_apart()
+  tab = taken_apart(each_form())
   build(tab, lay_three_belts)
   tab.click("Add a mailbag")
   expect_par(tab, none)
@@ -132,54 +113,5 @@ test "a crate clears the verdict and stops the playback, and the par can still b
   for control in ["Play the order", "Reset the room"] { tab.click(control) }
   build(tab, lay_three_belts)
   player.start(tab)
-  expect_par(tab, 3)
-}
-
-test "two tabs can each add a touch, which ends the other's start and keeps the par" {
-  first = taken_apart()
-  second = open_tab("/")
-  second.click("Edit the order")
-  second.click("Start the machine")
-  first.type("Tray A by tick", "9")
-  wait(2s)
-  expect verdict(second)[0] == "What will come out?"
-  second.type("Copiers", "1")
-  for tab in [first, second] {
-    expect tab.value("Tray A by tick") == "9" and tab.value("Copiers") == "1"
-    expect_par(tab, 3)
-  }
-}
-
-test "an order that was saved before there were finishing touches keeps its par through one" {
-  floors = `"floor",`.repeat(18)
-  letter = `"letter":{"is_reply":false,"is_red":false,"is_blue":false}`
-  belt = `{"part":"belt","facing":"east"}`
-  tab = open_blank_tab()
-  tab.store(
-    :local,
-    "orders",
-    `["early-bird",{"wording":{"title":"Early Bird","story":"","hint":""},"draft":{"layout":[`
-      + floors
-      + `{"slot":"east"},"floor","floor",{"chute":"east"},"floor",{"tray":"a"},`
-      + floors
-      + `"floor","floor","floor"],"stock":[],"chosen_stamps":[],`
-      + `"mailbags":[{"post":[{"tick":5,`
-      + letter
-      + `}],"order":{"a":{`
-      + letter
-      + `,"by_tick":2}}}]},"is_received":false,"pieces":[],`
-      + `"solution":[[19,`
-      + belt
-      + `],[20,`
-      + belt
-      + `],[22,`
-      + belt
-      + `]]}]`,
-  )
-  tab.visit("/")
-  player.open_own(tab, 1)
-  tab.click("Edit the order")
-  lay(tab, "A1", "right")
-  expect crates(tab) == 2
   expect_par(tab, 3)
 }

@@ -106,3 +106,13 @@ pub fn sent_from(tab: BrowserTab) -> Text {
   expect tab.copied() == shown and shown.starts_with("http")
   "/#{shown.cut_text("/#").1 else panic("the link has no fragment")}"
 }
+
+// Checks the par, the best score, the solved mark and the link, which come and go together.
+pub fn expect_par(tab: BrowserTab, par: Int?) {
+  shown = if par is some(count) { "{count}" } else { "–" }
+  expect figures(tab)[1..] == [shown, shown]
+  expect tab.count(css(".slip .postmark")) == Int(par is not none)
+  expect tab.is_disabled("Copy link") == (par is none)
+}
+
+pub fn crates(tab: BrowserTab) -> Int { tab.count(css(".frame .crate")) }

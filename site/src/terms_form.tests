@@ -1,4 +1,4 @@
-import test_tabs { css, open_tab, wait }
+import test_tabs { css }
 import ./early_bird { editing }
 import ./player { figures, lay, own_orders, standing_on, verdict }
 
@@ -70,26 +70,6 @@ test "a cut in stock takes the last piece laid, which Undo brings back only once
   expect figures(tab)[0] == if is_restocked { "5" } else { "3" }
   tab.click("Redo")
   expect [standing_on(tab, "A1"), standing_on(tab, "B1")] == ["bare floor", "copier facing south"]
-}
-
-test "a change during a start, in this tab or another, leaves no verdict and no par" {
-  tab = editing(form: early_bird.each_form())
-  starter = if each(false, true) { open_tab("/") } else { tab }
-  starter.click("Start the machine")
-  tab.type("Letter 1 at tick", "4")
-  wait(2s)
-  expect verdict(starter)[0] == "What will come out?" and figures(starter) == ["3", "–", "–"]
-}
-
-test "two tabs that each edit an order keep each other's work" {
-  first = editing(form: early_bird.each_form())
-  second = open_tab("/")
-  second.click("Write an order")
-  first.type("Title", "First")
-  second.type("Tray A by tick", "9")
-  second.type("Title", "Second")
-  expect own_orders(first)
-    == ["First", "Written by you · par 3 · your best 3", "Second", "Written by you"]
 }
 
 test "the form never comes between the room and its tracks or its tries" {

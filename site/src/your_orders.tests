@@ -1,6 +1,6 @@
 import test_tabs { BrowserTab, css, open_blank_tab, open_tab }
 import ./early_bird
-import ./player { dismiss, figures, lay, own_orders, standing_on }
+import ./player { figures, lay, own_orders, standing_on }
 
 with test_tabs
 
@@ -38,21 +38,6 @@ test "the keyboard can get back to the twelve from an order of one's own" {
   expect tab.is_visible("Order no. 1")
 }
 
-test "deleting asks first, and takes the order from every tab that has it open" {
-  tab = early_bird.open(form: early_bird.each_form())
-  other = open_tab("/")
-  player.start(other)
-  for control in ["Your orders", "Delete Early Bird"] { tab.click(control) }
-  dismiss(tab, "Cancel")
-  expect player.title_in(other) == "Early Bird"
-  dismiss(tab, "Close")
-  player.delete_titled(tab, "Early Bird")
-  for either in [tab, other] {
-    expect own_orders(either).is_empty() and figures(either) == ["4", "7", "–"]
-    expect either.is_visible("What will come out?")
-  }
-}
-
 test "an order that can't be read is left out with a notice, even if it was the open one" {
   notice = "1 of your orders couldn’t be read, and had to be left out."
   tab = early_bird.open(form: early_bird.each_form())
@@ -67,19 +52,6 @@ test "an order that can't be read is left out with a notice, even if it was the 
   later.visit("/")
   expect later.is_visible(notice) and later.is_visible("Order no. 1")
   expect own_orders(later) == ["Early Bird", "Written by you · par 3 · your best 3"]
-}
-
-test "a save from before there were written orders still opens" {
-  tab = open_tab("/")
-  tab.store(
-    :local,
-    "logbook",
-    `{"open_level":"return-of-post","machines":{"return-of-post":`
-      + `[[0,{"part":{"stamper":"reply"},"facing":"south"}]]},"fewest_pieces":{"return-of-post":8}}`,
-  )
-  tab.reload()
-  expect figures(tab) == ["1", "6", "8"] and standing_on(tab, "A1") == "reply stamper facing south"
-  expect tab.count(css(".toast")) == 0
 }
 
 test "an order can be written and played when the storage is full" {

@@ -1,4 +1,4 @@
-// What becomes of Undo and Redo when another tab changes one of the player's own orders.
+// What becomes of Undo and Redo when another tab changes an order.
 import random
 import test_tabs { BrowserTab, open_tab }
 import ./early_bird
@@ -42,7 +42,7 @@ test "a belt that's laid in another tab ends Undo" {
   expect first.is_disabled("Undo") and standing_on(first, "A1") == "belt facing east"
 }
 
-// The rest of this file is a model of Undo, which knows only of the pieces in the room.
+// Next is a model of Undo in a written order, which knows only of the pieces in the room.
 
 table Change      | alters_terms: Bool | alters_pieces: Bool {
   title           | false              | false
@@ -99,5 +99,58 @@ test "Undo and Redo end just when another tab changes the pieces, wherever this 
       tab.click(control)
       expect pieces_in(tab) == versions[version]
     }
+  }
+}
+
+// The rest of this file is a model of Undo in the twelve, where each has its own past and future.
+
+type Move = build | reset | undo | redo | go_to_other_order | build_in_other_tab
+
+data Versions { past: List<Text> = [], future: List<Text> = [] }
+
+fn version_in(tab: BrowserTab) -> Text { "{standing_on(tab, "A1")}, of {figures(tab)[0]} pieces" }
+
+test "Undo and Redo reach each version of an order since another tab last changed it" {
+  set_time_limit(2m)
+  seed = u32(each(1, 2, 3, 4, 5, 6))
+  var rng = random.new(seed), orders = [Versions {}, Versions {}], open = 0
+  var bare_squares: List<Text> = ["C5", "D5", "E5"]
+  (tab, other_tab) = (open_tab("/"), open_tab("/"))
+  for _ in 0..30 {
+    before = version_in(tab)
+    move = Move.all[rng.below(Move.all.size)]
+    match move {
+      :build | :reset => {
+        if move == :reset and tab.is_disabled("Reset the room") { continue }
+        tab.press_in(if move == :reset { "Reset the room" } else { square("A1") }, "enter")
+        orders[open] = Versions { past: orders[open].past + [before] }
+      }
+      :undo => {
+        wanted = orders[open].past.pop() else continue
+        tab.click("Undo")
+        orders[open].future.push(before)
+        expect version_in(tab) == wanted
+      }
+      :redo => {
+        wanted = orders[open].future.pop() else continue
+        tab.click("Redo")
+        orders[open].past.push(before)
+        expect version_in(tab) == wanted
+      }
+      :go_to_other_order => {
+        open = 1 - open
+        tab.click("Order {open + 1}")
+      }
+      :build_in_other_tab => {
+        name = bare_squares.pop() else continue
+        changed = rng.below(2)
+        other_tab.click("Order {changed + 1}")
+        other_tab.press_in(square(name), "enter")
+        orders[changed] = Versions {}
+      }
+    }
+
+    expect tab.is_disabled("Undo") == orders[open].past.is_empty()
+    expect tab.is_disabled("Redo") == orders[open].future.is_empty()
   }
 }
