@@ -54,3 +54,10 @@ test "letters come by their ticks, however they were entered" {
   draft.mailbags[0].post.push(at(3, red))
   expect draft.sorted_mailbags()[0].post == [at(3, red), at(5, plain)]
 }
+
+test "letters that are due at one tick stay as they were entered, whatever their stamps" {
+  post = each([at(5, red), at(5, plain)], [at(5, plain), at(5, red)])
+  var draft = early_bird.draft()
+  draft.mailbags[0].post = post
+  expect draft.sorted_mailbags()[0].post == post
+}

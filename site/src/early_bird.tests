@@ -102,3 +102,27 @@ pub fn taken_apart(form: SaveForm) -> BrowserTab {
   tab.click("Edit the order")
   tab
 }
+
+// The solved order with no pieces laid, spelled out as the first version to have one saved it.
+pub fn first_saved_line() -> Text {
+  floors = `"floor",`.repeat(18)
+  letter = `"letter":{"is_reply":false,"is_red":false,"is_blue":false}`
+  belt = `{"part":"belt","facing":"east"}`
+  `["early-bird",{"wording":{"title":"Early Bird","story":"","hint":""},"draft":{"layout":[`
+    + floors
+    + `{"slot":"east"},"floor","floor",{"chute":"east"},"floor",{"tray":"a"},`
+    + floors
+    + `"floor","floor","floor"],"stock":[],"chosen_stamps":[],`
+    + `"mailbags":[{"post":[{"tick":5,`
+    + letter
+    + `}],"order":{"a":{`
+    + letter
+    + `,"by_tick":2}}}]},"is_received":false,"pieces":[],`
+    + `"solution":[[19,`
+    + belt
+    + `],[20,`
+    + belt
+    + `],[22,`
+    + belt
+    + `]]}]`
+}

@@ -32,3 +32,13 @@ test "a link whose order has lost its par gives a whole one, and leaves the othe
   player.open_own(tab, 1)
   expect standing_on(tab, "A1") == "belt facing east"
 }
+
+// A tab that's still running an earlier build has to agree on the key, the id and the text.
+test "a received order is saved as it always has been, byte for byte" {
+  id = "79be4bc4014a373cabc3fa33ef33b32f5801d81a2214056abc36148dd056515b"
+  tab = open_tab(link_titled("Early Bird"))
+  line = early_bird.first_saved_line()
+    .replace("early-bird", id)
+    .replace(`"is_received":false`, `"is_received":true`)
+  expect player.saves(tab) == Map.of_pairs([("orders/1/{id}", line), ("open", "\"{id}\"")])
+}

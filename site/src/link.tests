@@ -82,11 +82,11 @@ test "a link that breaks any limit is refused, though its machine would deliver"
   }))) fails Refusal.beyond_limits
 }
 
-test "a link that was sent by the first version still opens" {
+test "a link that was sent by the first version still opens, and is still written so" {
   text = "Wb1A-YP6MGhOs_eE6jmZQbesPrZgYKECu2Ogc4LpyiDN4IJgRTm1AoNqDtsgWaUAAAChAvJrObUFg2oO"
     + "2yBZpQAAAHgtwPq0wPq0wPq0wPq0wPq0wPq0wPq0wPq0wPq0wPq0wPq0wPq0wPq0wPq0wPq0wPq0wPq0"
     + "wPq0weQ3wG9ywPq0wPq0wZB5wG9ywPq0wa3IwCDNwPq0wPq0wPq0wPq0wPq0wPq0wPq0wPq0wPq0wPq0"
     + "wPq0wPq0wPq0wPq0wPq0wPq0wPq0wPq0wPq0wPq0wPq0ZhOCbEof28C-qMBvchSCbEof28C-qMBvchaC"
     + "bEof28C-qMBvcoNsLVUvcEJKRWFybHkgQmlyZEBA"
-  expect read(text) == early_bird.parcel()
+  expect read(text) == early_bird.parcel() and write(early_bird.parcel()) == text
 }

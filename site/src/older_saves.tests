@@ -6,11 +6,11 @@ import ./player { crates, expect_par, figures, lay, square, standing_on, titles_
 
 with test_tabs
 
-// A save from when all of the orders shared a key, with the last of them open.
-fn open_older_save(lines: [Text]) -> BrowserTab {
+// A save from when all of the orders shared a key.
+fn open_older_save(lines: [Text], open_id: Str = "Ant") -> BrowserTab {
   tab = open_blank_tab()
   tab.store(:local, "orders", lines.join("\n"))
-  tab.store(:local, "logbook", `{"open_level":"Ant"}`)
+  tab.store(:local, "logbook", "\{\"open_level\":\"{open_id}\"}")
   tab.visit("/")
   tab
 }
@@ -33,31 +33,8 @@ test "a save from before there were written orders still opens" {
 }
 
 test "an order that was saved before there were finishing touches keeps its par through one" {
-  floors = `"floor",`.repeat(18)
-  letter = `"letter":{"is_reply":false,"is_red":false,"is_blue":false}`
-  belt = `{"part":"belt","facing":"east"}`
   tab = open_blank_tab()
-  tab.store(
-    :local,
-    "orders",
-    `["early-bird",{"wording":{"title":"Early Bird","story":"","hint":""},"draft":{"layout":[`
-      + floors
-      + `{"slot":"east"},"floor","floor",{"chute":"east"},"floor",{"tray":"a"},`
-      + floors
-      + `"floor","floor","floor"],"stock":[],"chosen_stamps":[],`
-      + `"mailbags":[{"post":[{"tick":5,`
-      + letter
-      + `}],"order":{"a":{`
-      + letter
-      + `,"by_tick":2}}}]},"is_received":false,"pieces":[],`
-      + `"solution":[[19,`
-      + belt
-      + `],[20,`
-      + belt
-      + `],[22,`
-      + belt
-      + `]]}]`,
-  )
+  tab.store(:local, "orders", early_bird.first_saved_line())
   tab.visit("/")
   player.open_own(tab, 1)
   tab.click("Edit the order")
@@ -98,4 +75,33 @@ test "a change keeps what another tab saved while this one wasn't listening" {
   tab.press_in(square("A1"), "enter")
   tab.reload()
   expect titles_listed(tab) == ["Ant", "Bee"] and figures(tab)[0] == "4"
+}
+
+test "the logbook says which order is open only until another is opened" {
+  tab = open_older_save([line_for("Early Bird")], open_id: "return-of-post")
+  expect tab.is_visible("Order no. 2")
+  tab.click("Order 5")
+  tab.reload()
+  expect tab.is_visible("Order no. 5")
+  player.open_own(tab, 1)
+  player.delete_titled(tab, "Early Bird")
+  tab.reload()
+  expect tab.is_visible("Order no. 1")
+}
+
+test "torn orders of both forms are counted together, and stay until an order is written" {
+  notice = "2 of your orders couldn’t be read, and had to be left out."
+  tab = open_blank_tab()
+  tab.store(:local, "orders", "{line_for("Early Bird")}\n{line_for("Ant")[..40]}")
+  tab.store(:local, "orders/1/Bee", line_for("Bee")[..40])
+  tab.visit("/")
+  expect tab.is_visible(notice)
+  tab.press_in(square("A1"), "enter")
+  tab.reload()
+  expect tab.is_visible(notice) and figures(tab)[0] == "5"
+  tab.click("Write an order")
+  tab.reload()
+  expect tab.count(css(".toast")) == 0
+  expect player.own_orders(tab)
+    == ["Early Bird", "Written by you · par 3 · your best 3", "Yesterday’s Post", "Written by you"]
 }

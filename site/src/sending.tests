@@ -159,3 +159,20 @@ test "letters that were entered in another order make the same order, and a new 
   expect own_orders(friend)
     == ["Early Bird", "Sent to you · par 3", "Early Bird", "Sent to you · par 3"]
 }
+
+test "the open order's own link leaves its verdict and its Undo, and its score can improve" {
+  address = early_bird.link_titled("Early Bird")
+  tab = open_tab(address)
+  early_bird.lay_three_belts(tab)
+  tab.press_in(square("A1"), "enter")
+  player.start(tab)
+  expect tab.texts(css(".serial .sr-only")) == ["solved"]
+  expect own_orders(tab) == ["Early Bird", "Sent to you · par 3 · your best 4"]
+
+  tab.visit(address)
+  expect player.verdict(tab)[0] == "Delivered"
+  tab.click("Undo")
+  player.start(tab)
+  expect tab.texts(css(".serial .sr-only")) == ["solved at par"]
+  expect own_orders(tab) == ["Early Bird", "Sent to you · par 3 · your best 3"]
+}

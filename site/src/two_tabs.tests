@@ -88,3 +88,15 @@ test "an order that's deleted and received again starts afresh, with nothing to 
   tab.visit(link_titled("Bee"))
   expect figures(tab) == ["0", "3", "–"] and tab.is_disabled("Undo")
 }
+
+test "a drag outlasts another tab's change to the title, but not one to the deadline" {
+  (field, text, title, pieces) =
+    each(("Title", "Worm", "Worm", "6"), ("Tray A by tick", "6", "Early Bird", "3"))
+  first = early_bird.open(form: each_form())
+  second = open_tab("/")
+  player.hold_along(first, "A1 C1")
+  second.click("Edit the order")
+  second.type(field, text)
+  first.pointer_up()
+  expect player.title_in(first) == title and figures(first) == [pieces, "3", "3"]
+}

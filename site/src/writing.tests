@@ -134,3 +134,18 @@ test "random clicks and keys never break the editor" {
   tab = early_bird.editing()
   tab.run_random_steps(100)
 }
+
+test "a copy leaves behind the pieces that its order began with, even after a reset" {
+  tab = open_tab("/")
+  tab.click("Order 5")
+  player.start(tab)
+  expect figures(tab)[0] == "3" and verdict(tab)[0] == "Paradox"
+  for control in ["Write an order", "Play the order"] { tab.click(control) }
+  expect figures(tab)[0] == "0" and tab.is_disabled("Reset the room")
+  tab.press_in(square("C1"), "enter")
+  expect figures(tab)[0] == "1"
+  tab.click("Reset the room")
+  expect figures(tab)[0] == "0"
+  tab.click("Order 5")
+  expect figures(tab)[0] == "3"
+}

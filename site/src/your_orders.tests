@@ -64,3 +64,18 @@ test "an order can be written and played when the storage is full" {
   player.start(tab)
   expect figures(tab) == ["7", "7", "7"] and tab.is_visible("Written by you")
 }
+
+test "deleting another order leaves the open one its verdict, its pieces and its Undo" {
+  tab = early_bird.open(form: early_bird.each_form())
+  tab.click("Write an order")
+  tab.type("Title", "Spare")
+  player.open_own(tab, 1)
+  tab.press_in(player.square("A1"), "enter")
+  player.start(tab)
+  expect player.verdict(tab)[0] == "Delivered"
+  player.delete_titled(tab, "Spare")
+  expect player.titles_listed(tab) == ["Early Bird"] and player.title_in(tab) == "Early Bird"
+  expect player.verdict(tab)[0] == "Delivered" and figures(tab)[0] == "4"
+  tab.click("Undo")
+  expect figures(tab)[0] == "3"
+}
