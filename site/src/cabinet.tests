@@ -2,8 +2,8 @@ import random
 import ./early_bird { five_belts }
 import ./helpers { at, plain }
 import ./letter { Stamp }
-import ./order { Wish }
 import ./samples
+import ./wishes { Wish }
 import ./wording { Wording }
 
 fn three_orders() -> Cabinet {
@@ -90,8 +90,8 @@ test "any difference that a player could find makes another order" {
     5 => second.draft.set_stock(:copier, 1)
     6 => second.draft.switch_stamp(:blue, true)
     7 => second.draft.mailbags[1].post[1].tick = 15
-    8 => second.draft.mailbags[0].order.a = Wish { letter: plain, by_tick: 3 }
-    9 => second.draft.mailbags[1].order.b = Wish { letter: plain, by_tick: 2 }
+    8 => second.draft.mailbags[0].wishes.a = Wish { letter: plain, by_tick: 3 }
+    9 => second.draft.mailbags[1].wishes.b = Wish { letter: plain, by_tick: 2 }
     10 => second.draft.mailbags.reverse()
     11 => second.draft.mailbags.truncate(1)
     else => second.solution = five_belts()

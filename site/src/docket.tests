@@ -2,9 +2,9 @@ import ./early_bird { five_belts, three_belts }
 import ./grid { Square }
 import ./helpers { at, layout_with, plain, red }
 import ./link
-import ./order { Order, Wish }
 import ./room { Part, Piece }
 import ./samples
+import ./wishes { Wish, Wishes }
 
 test "par is the fewest pieces that have solved it, and outlasts the machine and the title" {
   var docket = Docket.written(Wording { title: "Early Bird" }, early_bird.draft())
@@ -41,7 +41,7 @@ test "a finishing touch keeps the par and its machine, whatever machine is in th
     0 => draft.put(11, :crate)
     1 => draft.set_stock(:copier, 1)
     2 => draft.set_stock(:stamper(:red), 1)
-    else => draft.mailbags[0].order.a = Wish { letter: plain, by_tick: 3 }
+    else => draft.mailbags[0].wishes.a = Wish { letter: plain, by_tick: 3 }
   }
 
   docket.revise(draft)
@@ -55,8 +55,8 @@ fn touch_up(edit draft: Draft, touch: Touch) {
     :stock(part) => if part != :belt { draft.set_stock(part, min(draft.stock_of(part) + 1, 4)) }
     :crate(square) => if draft.layout[square] == :floor { draft.put(square, :crate) }
     :clear(square) => if draft.layout[square] == :crate { draft.put(square, :floor) }
-    :delay => if draft.mailbags[0].order.a is some(wish) and wish.by_tick < 16 {
-      draft.mailbags[0].order.a = Wish { ..wish, by_tick: wish.by_tick + 1 }
+    :delay => if draft.mailbags[0].wishes.a is some(wish) and wish.by_tick < 16 {
+      draft.mailbags[0].wishes.a = Wish { ..wish, by_tick: wish.by_tick + 1 }
     }
   }
 }
@@ -101,7 +101,7 @@ fn solved_with(draft: Draft, squares: [Int]) -> Docket {
 
 test "a crate that blocks the chute withdraws the par, though the machine had no piece there" {
   var draft = early_bird.draft()
-  draft.mailbags[0].order = Order {}
+  draft.mailbags[0].wishes = Wishes {}
   var docket = solved_with(draft, [])
   draft.put(22, :crate)
   docket.revise(draft)
@@ -116,7 +116,7 @@ test "putting down or clearing a crate withdraws the par, if that changes what's
   has_crate = each(false, true)
   if has_crate {
     draft.put(10, :crate)
-    draft.mailbags[0].order = Order {}
+    draft.mailbags[0].wishes = Wishes {}
   }
 
   var docket = solved_with(draft, [20, 22])

@@ -34,7 +34,7 @@ fn has_no_twins(layout: Layout) -> Bool {
 fn is_within_limits(mailbag: Mailbag) -> Bool {
   mailbag.post.size <= max_letters
     and mailbag.post.all(post => 0 <= post.tick <= closing_tick)
-    and Tray.all.all(tray => match mailbag.order.wish_for(tray) {
+    and Tray.all.all(tray => match mailbag.wishes.wish_for(tray) {
       some(wish) => 0 <= wish.by_tick <= closing_tick
       none => true
     })
@@ -108,7 +108,7 @@ pub fn Draft.stamps(self) -> List<Stamp> {
 // The mailbags, with their letters in the order that they come.
 pub fn Draft.sorted_mailbags(self) -> List<Mailbag> {
   claim result.size == @mailbags.size and every index, mailbag in @mailbags {
-    result[index].order == mailbag.order and is_permutation(result[index].post, mailbag.post)
+    result[index].wishes == mailbag.wishes and is_permutation(result[index].post, mailbag.post)
   }
 
   @mailbags.map(mailbag => Mailbag { ..mailbag, post: mailbag.post.sorted_by(post => post.tick) })

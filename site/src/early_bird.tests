@@ -8,10 +8,10 @@ import ./helpers { at, plain }
 import ./inquiry { Mailbag }
 import ./link
 import ./machine { Pieces }
-import ./order { Order, Wish }
 import ./plan
 import ./player
 import ./room { Piece }
+import ./wishes { Wish, Wishes }
 import ./wording { Wording }
 
 pub fn draft() -> Draft {
@@ -24,7 +24,7 @@ pub fn draft() -> Draft {
       .. .. .. .. .. .. .. .. ..
       """),
     mailbags: [
-      Mailbag { post: [at(5, plain)], order: Order { a: Wish { letter: plain, by_tick: 2 } } },
+      Mailbag { post: [at(5, plain)], wishes: Wishes { a: Wish { letter: plain, by_tick: 2 } } },
     ],
   }
 }

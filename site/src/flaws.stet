@@ -48,7 +48,7 @@ fn mailbag_flaws(draft: Draft, mailbag: Mailbag) -> List<MailbagFlaw> {
   }
 
   for tray in Tray.all {
-    wish = mailbag.order.wish_for(tray) else continue
+    wish = mailbag.wishes.wish_for(tray) else continue
     if not draft.layout.has(:tray(tray)) { flaws.push(:missing_tray(tray)) }
     for stamp in Stamp.all {
       if wish.letter.has(stamp) and not draft.has_stamp(stamp) {
@@ -75,7 +75,7 @@ spec fn is_way_out(layout: Layout, square: Square) -> Bool {
 
 spec fn is_sound(draft: Draft, mailbag: Mailbag) -> Bool {
   mailbag.post.all_distinct(post => post.tick) and every tray: Tray {
-    if mailbag.order.wish_for(tray) is some(wish) {
+    if mailbag.wishes.wish_for(tray) is some(wish) {
       draft.layout.has(:tray(tray)) and every stamp: Stamp {
         if wish.letter.has(stamp) { draft.has_stamp(stamp) }
       }

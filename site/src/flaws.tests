@@ -1,10 +1,10 @@
 import ./early_bird
 import ./helpers { at, plain, red }
 import ./levels
-import ./order { Order, Wish }
 import ./report { Report }
 import ./room { Tile }
 import ./samples
+import ./wishes { Wish, Wishes }
 
 fn said_of(draft: Draft) -> List<Text> {
   expect (puzzle_of(draft) is none) == not flaws_of(draft).is_empty()
@@ -34,11 +34,11 @@ test "the chute can't face a crate, the slot or a wall" {
 
 test "each of a mailbag's flaws is listed, and two mailbags may use the same tick" {
   var draft = early_bird.draft()
-  draft.mailbags.push(Mailbag { post: [at(5, plain)], order: Order {} })
+  draft.mailbags.push(Mailbag { post: [at(5, plain)], wishes: Wishes {} })
   expect said_of(draft).is_empty()
   draft.mailbags[1] = Mailbag {
     post: [at(16, plain), at(0, plain), at(16, plain)],
-    order: Order { b: Wish { letter: red, by_tick: 0 } },
+    wishes: Wishes { b: Wish { letter: red, by_tick: 0 } },
   }
 
   expect said_of(draft) == [

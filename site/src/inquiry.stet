@@ -1,13 +1,19 @@
 // Tries every letter that could come out of the chute, and decides whether a machine works.
+import bytes { Bytes }
+import json { Json }
 import ./frame { Post }
 import ./history { History }
 import ./letter { Letter, Stamp, candidates, could_emerge }
-import ./order { Complaint, Order, is_served }
 import ./origins { has_stamper }
 import ./room { Room, Tray }
+import ./wishes { Complaint, Wishes, is_served }
 
 // One way that the day's post might turn out, and what's to be delivered if it does.
-pub data Mailbag { post: List<Post>, order: Order }
+pub data Mailbag { post: List<Post>, wishes: Wishes }
+
+// Saves and links have always called the wishes "order", and a received order's id depends on that.
+pub Mailbag is Json { wishes as "order" }
+pub Mailbag is Bytes { wishes as "order" }
 
 pub type Outcome = contradiction | filled | unfilled(Complaint)
 pub data Trial { guess: Letter?, entered: Letter?, outcome: Outcome }
@@ -22,14 +28,14 @@ pub fn try_guess(room: Room, mailbag: Mailbag, guess: Letter?) -> Trial {
   claim if result.outcome == :filled {
     every tray: Tray {
       History(room, mailbag.post, guess).letters_seen_in(tray)
-        == if mailbag.order.wish_for(tray) is none { 0 } else { 1 }
+        == if mailbag.wishes.wish_for(tray) is none { 0 } else { 1 }
     }
   }
 
   history = History(room, mailbag.post, guess)
   outcome: Outcome = if not history.is_consistent() {
     :contradiction
-  } else if mailbag.order.complaint(history.deliveries()) is some(complaint) {
+  } else if mailbag.wishes.complaint(history.deliveries()) is some(complaint) {
     :unfilled(complaint)
   } else {
     :filled
@@ -117,7 +123,7 @@ pub spec fn is_faithful(room: Room, mailbag: Mailbag, trial: Trial) -> Bool {
       :contradiction => true
       :filled => fills(room, mailbag, trial.guess)
       :unfilled(complaint) => not fills(room, mailbag, trial.guess)
-        and mailbag.order.complaint(History(room, mailbag.post, trial.guess).deliveries())
+        and mailbag.wishes.complaint(History(room, mailbag.post, trial.guess).deliveries())
           == complaint
     }
 }
@@ -129,7 +135,7 @@ pub spec fn fits(room: Room, mailbag: Mailbag, guess: Letter?) -> Bool {
 
 pub spec fn fills(room: Room, mailbag: Mailbag, guess: Letter?) -> Bool {
   deliveries = History(room, mailbag.post, guess).deliveries()
-  is_served(:a, mailbag.order.a, deliveries) and is_served(:b, mailbag.order.b, deliveries)
+  is_served(:a, mailbag.wishes.a, deliveries) and is_served(:b, mailbag.wishes.b, deliveries)
 }
 
 pub spec fn has_history(room: Room, mailbag: Mailbag, stamps: [Stamp]) -> Bool {

@@ -1,8 +1,8 @@
 import ./helpers { at, plain, red, room_with }
-import ./order { Wish }
+import ./wishes { Wish }
 
 fn early(letter: Letter) -> Mailbag {
-  Mailbag { post: [at(6, letter)], order: Order { a: Wish { letter, by_tick: 4 } } }
+  Mailbag { post: [at(6, letter)], wishes: Wishes { a: Wish { letter, by_tick: 4 } } }
 }
 
 test "one consistent history that fills the order solves a level" {

@@ -4,10 +4,10 @@ import ./history { closing_tick }
 import ./inquiry { Mailbag }
 import ./letter { Letter }
 import ./level { Level }
-import ./order { Order, Wish }
 import ./plan { room_of }
 import ./puzzle { Puzzle }
 import ./room { every_part }
+import ./wishes { Wish, Wishes }
 
 pub const all: List<Level> = [
   yesterdays_post,
@@ -36,7 +36,7 @@ fn at(tick: Int, letter: Letter) -> Post { Post { tick, letter } }
 fn wish(letter: Letter, by_tick: Int) -> Wish { Wish { letter, by_tick } }
 
 fn bag(post: [Post], a: Wish? = none, b: Wish? = none) -> Mailbag {
-  Mailbag { post, order: Order { a, b } }
+  Mailbag { post, wishes: Wishes { a, b } }
 }
 
 const yesterdays_post = Level {

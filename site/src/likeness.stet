@@ -75,7 +75,7 @@ pub spec fn look_the_same(one: Parcel, other: Parcel) -> Bool {
     and (every stamp: Stamp { one.draft.has_stamp(stamp) == other.draft.has_stamp(stamp) })
     and one.draft.mailbags.size == other.draft.mailbags.size
     and every index, mailbag in one.draft.mailbags {
-      mailbag.order == other.draft.mailbags[index].order
+      mailbag.wishes == other.draft.mailbags[index].wishes
         and is_permutation(mailbag.post, other.draft.mailbags[index].post)
     }
 }

@@ -3,9 +3,9 @@ import ./early_bird
 import ./helpers { at, plain }
 import ./inquiry { Mailbag }
 import ./machine { Pieces }
-import ./order { Order, Wish }
 import ./room { Layout, Part }
 import ./samples
+import ./wishes { Wish, Wishes }
 import ./wording { Wording }
 
 test "a link opens as just the order that was sent" (wording: Wording, seed: u32) {
@@ -20,7 +20,7 @@ test "a link opens as just the order that was sent" (wording: Wording, seed: u32
 
 test "an order that takes no pieces can be sent" {
   var parcel = Parcel { ..early_bird.parcel(), solution: Pieces() }
-  parcel.draft.mailbags[0].order = Order {}
+  parcel.draft.mailbags[0].wishes = Wishes {}
   expect read(write(parcel)) == parcel
 }
 
@@ -40,7 +40,7 @@ test "a link that's forged to have a par of 2, or a deadline of tick 1, is refus
   if each(true, false) {
     parcel.solution.swap_remove(each(19, 20, 22))
   } else {
-    parcel.draft.mailbags[0].order.a = Wish { letter: plain, by_tick: 1 }
+    parcel.draft.mailbags[0].wishes.a = Wish { letter: plain, by_tick: 1 }
   }
 
   expect read(write(parcel)) fails Refusal.unsolved
@@ -71,7 +71,7 @@ test "a link that breaks any limit is refused, though its machine would deliver"
     11 => draft.mailbags[0].post.push(at(17, plain))
     12 => draft.mailbags[0].post.push(at(-1, plain))
     13 => draft.mailbags[0].post.push(at(5, plain))
-    14 => draft.mailbags[0].order.a = Wish { letter: plain, by_tick: 17 }
+    14 => draft.mailbags[0].wishes.a = Wish { letter: plain, by_tick: 17 }
     else => draft.layout[..2].fill(:tray(:b))
   }
 

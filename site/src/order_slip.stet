@@ -84,7 +84,7 @@ view Terms(mailbag: Mailbag, layout: Layout) {
       <Term place="Post" contents={post.letter} time="at tick {post.tick}"/>
     }
     for tray in Tray.all {
-      if mailbag.order.wish_for(tray) is some(wish) {
+      if mailbag.wishes.wish_for(tray) is some(wish) {
         <Term
           place="Tray {tray.label}"
           contents={wish.letter}

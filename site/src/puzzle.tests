@@ -1,10 +1,10 @@
 import ./helpers { at, plain, red, room_with }
 import ./letter { Letter }
-import ./order { Order }
+import ./wishes { Wishes }
 
 fn is_allowed(stamps: [Stamp], letter: Letter, part: Part, top: Str) -> Bool {
   mailbags =
-    [plain, letter].map(last => Mailbag { post: [at(0, plain), at(1, last)], order: Order {} })
+    [plain, letter].map(last => Mailbag { post: [at(0, plain), at(1, last)], wishes: Wishes {} })
   leaves_no_stamp_out(stamps, mailbags, [:copier, part], room_with(top))
 }
 

@@ -1,8 +1,8 @@
 import ./frame { Post }
 import ./helpers { at, plain, red, room_with }
 import ./levels
-import ./order { Order }
 import ./room { Piece }
+import ./wishes { Wishes }
 
 fn played(report: Report) -> List<Text> {
   report.reel().map(scene => "{describe(scene.finding.trial.guess)}, {scene.track.name}")
@@ -36,8 +36,8 @@ test "the paradox that's shown is the circle itself, in the mailbag that has it"
   puzzle = Puzzle {
     stamps: [:red],
     mailbags: [
-      Mailbag { post: [], order: Order {} },
-      Mailbag { post: [at(0, plain)], order: Order {} },
+      Mailbag { post: [], wishes: Wishes {} },
+      Mailbag { post: [at(0, plain)], wishes: Wishes {} },
     ],
     fixtures: room_with("""
       .. .. .. .. .. .. .. .. ..
@@ -88,7 +88,10 @@ test "the histories that fit are counted for each mailbag" {
     (busy, quiet, "One history fits for mailbag 1 and 2 histories fit for mailbag 2"),
   )
   puzzle = Puzzle {
-    mailbags: [Mailbag { post: first, order: Order {} }, Mailbag { post: second, order: Order {} }],
+    mailbags: [
+      Mailbag { post: first, wishes: Wishes {} },
+      Mailbag { post: second, wishes: Wishes {} },
+    ],
     fixtures: room_with("""
       P> -> C> -v .. .. .. .. ..
       .. .. -^ -<

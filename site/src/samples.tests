@@ -6,8 +6,8 @@ import ./grid { Direction, square_count }
 import ./inquiry { Mailbag }
 import ./letter { Letter, Stamp }
 import ./machine { Pieces }
-import ./order { Order }
 import ./room { Part, Piece, Room, Tile, every_part }
+import ./wishes { Wishes }
 
 pub data Sample { room: Room, post: List<Post> }
 
@@ -66,7 +66,7 @@ pub fn written(seed: u32) -> (Draft, Pieces) {
     var post = random_post(edit rng).filter(next => 0 <= next.tick <= 16)
     rng.shuffle(edit post)
     post.truncate(min(post.size, 4))
-    mailbags.push(Mailbag { post, order: Order {} })
+    mailbags.push(Mailbag { post, wishes: Wishes {} })
   }
 
   var draft = Draft { layout: [Tile.floor; square_count], mailbags }

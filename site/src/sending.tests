@@ -5,9 +5,9 @@ import ./grid { Direction, square_count }
 import ./helpers { at, plain }
 import ./inquiry { Mailbag }
 import ./levels
-import ./order { Order, Wish }
 import ./player { figures, own_orders, sent_from, square, standing_on }
 import ./room { Piece }
+import ./wishes { Wish, Wishes }
 import ./wording { Wording }
 
 with test_tabs
@@ -69,7 +69,7 @@ test "a link that's cut off or forged is refused in words, and changes nothing" 
   whole = link.write(early_bird.parcel())
   var low_par = early_bird.parcel(), early = early_bird.parcel()
   low_par.solution.swap_remove(19)
-  early.draft.mailbags[0].order.a = Wish { letter: plain, by_tick: 1 }
+  early.draft.mailbags[0].wishes.a = Wish { letter: plain, by_tick: 1 }
   (text, words) = match each(0..4) {
     0 => ("{whole[..whole.size / 2]}", "damaged")
     1 => ("{whole}%ff%", "damaged")
@@ -98,7 +98,7 @@ fn largest() -> Parcel {
   draft.put(43, :piece(Piece { part: :belt, facing: :west }))
   draft.put(35, :crate)
   post = [3, 2, 1, 0].map(tick => at(tick, plain))
-  draft.mailbags = List.filled(2, Mailbag { post, order: Order {} })
+  draft.mailbags = List.filled(2, Mailbag { post, wishes: Wishes {} })
   wording = Wording { title: "📮".repeat(60), story: "📮".repeat(400), hint: "📮".repeat(400) }
   Parcel { wording, draft, solution: Map() }
 }

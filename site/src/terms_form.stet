@@ -5,9 +5,9 @@ import ./frame { Post }
 import ./history { closing_tick }
 import ./inquiry { Mailbag }
 import ./letter { Letter, Stamp, candidates, describe }
-import ./order { Order, Wish }
 import ./room { Tray, every_part }
 import ./toolbox { PartIcon }
+import ./wishes { Wish, Wishes }
 import ./words { capitalized }
 import ./workshop { revise }
 
@@ -31,7 +31,7 @@ pub view TermsForm() {
     if @mailbags.size < max_mailbags {
       <button
         class="small"
-        on.click={revise(it => it.mailbags.push(Mailbag { post: [], order: Order {} }))}
+        on.click={revise(it => it.mailbags.push(Mailbag { post: [], wishes: Wishes {} }))}
       >
         <Icon name={icons.plus}/>"Add a mailbag"
       </button>
@@ -78,8 +78,8 @@ view MailbagFields(mailbag: Mailbag, on.change: Mailbag) {
       <Icon name={icons.plus}/>"Add a letter"
     </button>
   }
-  <WishFields tray={:a} wish={mailbag.order.a} on.change={change(it => it.order.a = value)}/>
-  <WishFields tray={:b} wish={mailbag.order.b} on.change={change(it => it.order.b = value)}/>
+  <WishFields tray={:a} wish={mailbag.wishes.a} on.change={change(it => it.wishes.a = value)}/>
+  <WishFields tray={:b} wish={mailbag.wishes.b} on.change={change(it => it.wishes.b = value)}/>
 }
 
 // A plain question, at the first tick that's free.

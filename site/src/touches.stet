@@ -3,8 +3,8 @@ import ./draft { Draft }
 import ./grid { Square, square_count }
 import ./inquiry { Mailbag }
 import ./machine { Pieces }
-import ./order { Wish }
 import ./room { Part, Tile, Tray, every_part }
+import ./wishes { Wish }
 
 // Whether all that differs is more stock, crates put down or cleared, and later deadlines. Whether
 // a machine still solves the order is another matter.
@@ -30,7 +30,9 @@ fn without_crate(tile: Tile) -> Tile {
 
 fn is_no_more_urgent(before: Mailbag, after: Mailbag) -> Bool {
   before.post == after.post
-    and Tray.all.all(tray => is_no_sooner(before.order.wish_for(tray), after.order.wish_for(tray)))
+    and Tray.all.all(
+      tray => is_no_sooner(before.wishes.wish_for(tray), after.wishes.wish_for(tray))
+    )
 }
 
 table is_no_sooner(before: Wish?, after: Wish?) -> Bool {
@@ -55,8 +57,8 @@ pub spec fn are_finishing_touches(before: Draft, after: Draft, solution: Pieces)
     and after.mailbags.size == before.mailbags.size
     and every index, mailbag in before.mailbags {
       after.mailbags[index].post == mailbag.post
-        and is_same_or_later(mailbag.order.a, after.mailbags[index].order.a)
-        and is_same_or_later(mailbag.order.b, after.mailbags[index].order.b)
+        and is_same_or_later(mailbag.wishes.a, after.mailbags[index].wishes.a)
+        and is_same_or_later(mailbag.wishes.b, after.mailbags[index].wishes.b)
     }
 }
 

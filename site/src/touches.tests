@@ -1,7 +1,7 @@
 import ./early_bird
 import ./helpers { at, plain, red }
-import ./order { Order }
 import ./room { Piece }
+import ./wishes { Wishes }
 
 const bolted_belt = Tile.piece(Piece { part: :belt, facing: :east })
 
@@ -14,7 +14,11 @@ fn furnished() -> Draft {
   draft.set_stock(:copier, 2)
   draft.set_stock(:trip_flap, 1)
   draft.switch_stamp(:blue, true)
-  draft.mailbags.push(Mailbag { post: [], order: Order { b: Wish { letter: plain, by_tick: 6 } } })
+  draft.mailbags.push(Mailbag {
+    post: [],
+    wishes: Wishes { b: Wish { letter: plain, by_tick: 6 } },
+  })
+
   draft
 }
 
@@ -25,11 +29,11 @@ test "more stock, crates and later deadlines touch an order up, alone or togethe
   if each(false, true) { draft.put(44, :crate) }
   if each(false, true) { draft.put(0, :floor) }
   if each(false, true) {
-    draft.mailbags[0].order.a = Wish { letter: plain, by_tick: 3 }
+    draft.mailbags[0].wishes.a = Wish { letter: plain, by_tick: 3 }
   }
 
   if each(false, true) {
-    draft.mailbags[1].order.b = Wish { letter: plain, by_tick: 16 }
+    draft.mailbags[1].wishes.b = Wish { letter: plain, by_tick: 16 }
   }
 
   expect is_touched_up(furnished(), draft)
@@ -50,10 +54,10 @@ test "no other change does, even if it looks harmless or comes with one that wou
     8 => draft.mailbags[0].post[0].tick = 6
     9 => draft.mailbags[0].post[0].letter = red
     10 => draft.mailbags[1].post.push(at(16, plain))
-    11 => draft.mailbags[0].order.a = Wish { letter: red, by_tick: 3 }
-    12 => draft.mailbags[0].order.a = none
-    13 => draft.mailbags[0].order.b = Wish { letter: plain, by_tick: 16 }
-    14 => draft.mailbags[1].order.b = Wish { letter: plain, by_tick: 5 }
+    11 => draft.mailbags[0].wishes.a = Wish { letter: red, by_tick: 3 }
+    12 => draft.mailbags[0].wishes.a = none
+    13 => draft.mailbags[0].wishes.b = Wish { letter: plain, by_tick: 16 }
+    14 => draft.mailbags[1].wishes.b = Wish { letter: plain, by_tick: 5 }
     15 => draft.mailbags.truncate(1)
     else => draft.mailbags.swap(0, 1)
   }

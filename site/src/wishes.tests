@@ -3,8 +3,8 @@ import ./helpers { plain, red }
 const on_time = Delivery { tick: 4, tray: :a, letter: red }
 
 fn said_of(deliveries: [Delivery]) -> Text? {
-  order = Order { a: Wish { letter: red, by_tick: 4 } }
-  order.complaint(deliveries).map(complaint => complaint.sentence())
+  wishes = Wishes { a: Wish { letter: red, by_tick: 4 } }
+  wishes.complaint(deliveries).map(complaint => complaint.sentence())
 }
 
 test "the right letter on the last allowed tick fills the order" {

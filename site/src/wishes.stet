@@ -1,4 +1,4 @@
-// What a customer asks for, and what they have to complain of.
+// What the trays want from one mailbag, and what there is to complain of if they don't get it.
 import ./history { Delivery }
 import ./letter { Letter, describe }
 import ./room { Tray }
@@ -6,7 +6,7 @@ import ./room { Tray }
 pub data Wish { letter: Letter, by_tick: Int }
 
 // A tray that has no wish has to stay empty.
-pub data Order { a: Wish? = none, b: Wish? = none }
+pub data Wishes { a: Wish? = none, b: Wish? = none }
 
 pub type Complaint =
   | missing(tray: Tray, wanted: Letter)
@@ -15,7 +15,7 @@ pub type Complaint =
   | surplus(delivery: Delivery)
   | unwanted(delivery: Delivery)
 
-pub fn Order.wish_for(self, tray: Tray) -> Wish? {
+pub fn Wishes.wish_for(self, tray: Tray) -> Wish? {
   match tray {
     :a => @a
     :b => @b
@@ -23,7 +23,7 @@ pub fn Order.wish_for(self, tray: Tray) -> Wish? {
 }
 
 // This is none if the deliveries fill the order.
-pub fn Order.complaint(self, deliveries: [Delivery]) -> Complaint? {
+pub fn Wishes.complaint(self, deliveries: [Delivery]) -> Complaint? {
   claim (result is none) == (is_served(:a, @a, deliveries) and is_served(:b, @b, deliveries))
 
   complaint_at(:a, @a, deliveries) else complaint_at(:b, @b, deliveries)
