@@ -90,7 +90,7 @@ pub fn Cabinet.receive(edit self, new_id: Str, parcel: Parcel) -> Text {
   }
 
   for id, docket in @dockets {
-    if came_from(docket, parcel) { return id }
+    if is_received_lookalike(docket, parcel) { return id }
   }
 
   @add(new_id, Docket.received(parcel))
@@ -101,7 +101,7 @@ spec fn is_received_as(docket: Docket, parcel: Parcel) -> Bool {
   docket.is_received and docket.parcel() is some(held) and look_the_same(held, parcel)
 }
 
-fn came_from(docket: Docket, parcel: Parcel) -> Bool {
+fn is_received_lookalike(docket: Docket, parcel: Parcel) -> Bool {
   docket.is_received and docket.parcel() is some(held) and are_one_order(held, parcel)
 }
 

@@ -1,9 +1,9 @@
 // The things that happen in a history, for the tracks to show and to put into words.
+import ./capitals { capitalized }
 import ./frame { ticks_back }
 import ./history { History }
 import ./letter { Letter, describe }
 import ./room { Tray }
-import ./words { capitalized }
 
 pub type Happening = emerges | arrives | lands(Tray) | falls | enters
 

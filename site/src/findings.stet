@@ -1,5 +1,6 @@
 // The start button, the verdict, and the list of what was tried.
 import icons { Icon }
+import ./capitals { capitalized }
 import ./envelope { EnvelopeIcon }
 import ./flaws { flaws_of }
 import ./inquiry { Outcome, Verdict }
@@ -7,7 +8,6 @@ import ./letter { Letter, candidates, describe }
 import ./levels
 import ./playback
 import ./report { Finding, Report }
-import ./words { capitalized }
 import ./workshop
 
 pub view StartButton() {

@@ -69,8 +69,8 @@ pub fn try_all(room: Room, mailbag: Mailbag, stamps: [Stamp]) -> List<Trial> {
 }
 
 pub fn judge(room: Room, mailbags: [Mailbag], stamps: [Stamp]) -> Verdict {
-  // A level is solved just when, for each mailbag, a consistent history exists and all of them fill
-  // the order.
+  // An order is solved just when, for each mailbag, a consistent history exists and all of them
+  // fill it.
   claim (result == :solved) == every mailbag in mailbags {
     has_history(room, mailbag, stamps) and every guess: Letter? {
       if could_emerge(guess, stamps) and fits(room, mailbag, guess) { fills(room, mailbag, guess) }

@@ -1,4 +1,4 @@
-// What a level consists of. The levels themselves are in levels.stet.
+// A level is one of the twelve orders that come with the game. They're listed in levels.stet.
 import ./machine { Machine }
 import ./plan
 import ./puzzle { Puzzle }

@@ -6,10 +6,10 @@ import ./docket { Parcel, solves }
 import ./flaws { flaws_of, puzzle_of }
 import ./machine { Machine }
 
-pub table Refusal | reason: Str {
-  damaged         | "It’s damaged, or part of it is missing. Ask for it to be sent again."
-  beyond_limits   | "Its order breaks the game’s limits on what an order can be."
-  unsolved        | "It doesn’t show that its order can be solved at its par."
+pub table LinkRefusal | reason: Str {
+  damaged             | "It’s damaged, or part of it is missing. Ask for it to be sent again."
+  beyond_limits       | "Its order breaks the game’s limits on what an order can be."
+  unsolved            | "It doesn’t show that its order can be solved at its par."
 }
 
 const checksum_size = 4
@@ -24,7 +24,7 @@ pub fn write(parcel: Parcel) -> Text {
   sealed(bytes.encode(parcel))
 }
 
-pub fn read(text: Str) -> Parcel fails Refusal {
+pub fn read(text: Str) -> Parcel fails LinkRefusal {
   claim if succeeds { solves(result.draft, result.solution) }
 
   // Whoever opens it can build a machine that solves it with just as many pieces as its par.
@@ -41,10 +41,10 @@ pub fn read(text: Str) -> Parcel fails Refusal {
     if holds(text, sent) and succeeds { result == sent }
   }
 
-  contents = unsealed(text) else fail Refusal.damaged
-  parcel = bytes.try_decode<Parcel>(contents) else fail Refusal.beyond_limits
-  if not flaws_of(parcel.draft).is_empty() { fail Refusal.beyond_limits }
-  if not solves(parcel.draft, parcel.solution) { fail Refusal.unsolved }
+  contents = unsealed(text) else fail LinkRefusal.damaged
+  parcel = bytes.try_decode<Parcel>(contents) else fail LinkRefusal.beyond_limits
+  if not flaws_of(parcel.draft).is_empty() { fail LinkRefusal.beyond_limits }
+  if not solves(parcel.draft, parcel.solution) { fail LinkRefusal.unsolved }
   parcel
 }
 

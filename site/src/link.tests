@@ -27,10 +27,10 @@ test "an order that takes no pieces can be sent" {
 test "a link that's cut off anywhere, or has any character changed, is damaged" {
   text = write(early_bird.parcel())
   for cut in 0..text.size {
-    expect read(text[..cut]) fails Refusal.damaged
+    expect read(text[..cut]) fails LinkRefusal.damaged
     for slip in ["A", "z", "é"] {
       changed = "{text[..cut]}{slip}{text[cut + 1..]}"
-      if changed != text { expect read(changed) fails Refusal.damaged }
+      if changed != text { expect read(changed) fails LinkRefusal.damaged }
     }
   }
 }
@@ -43,7 +43,7 @@ test "a link that's forged to have a par of 2, or a deadline of tick 1, is refus
     parcel.draft.mailbags[0].wishes.a = Wish { letter: plain, by_tick: 1 }
   }
 
-  expect read(write(parcel)) fails Refusal.unsolved
+  expect read(write(parcel)) fails LinkRefusal.unsolved
 }
 
 // These are written as a Parcel is, but have none of its limits.
@@ -79,7 +79,7 @@ test "a link that breaks any limit is refused, though its machine would deliver"
     wording,
     draft,
     solution: honest.solution,
-  }))) fails Refusal.beyond_limits
+  }))) fails LinkRefusal.beyond_limits
 }
 
 test "a link that was sent by the first version still opens, and is still written so" {

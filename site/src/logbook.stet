@@ -1,4 +1,4 @@
-// What's kept between visits.
+// The player's machine and best score in each of the twelve. Their own orders are in the cabinet.
 import json { Json }
 import ./grid { Square }
 import ./level { Level }
@@ -7,7 +7,7 @@ import ./room { Piece }
 
 // The maps are keyed by a level's id.
 pub data Logbook is Json {
-  // Only older saves have this. The workshop now keeps it under a key of its own.
+  // Only older saves have this. The open order's id now has a key of its own.
   open_level: Text = "",
   machines: Map<Text, Map<Square, Piece>> = Map(),
   fewest_pieces: Map<Text, Int> = Map(),

@@ -1,9 +1,9 @@
-// The pieces that a player has laid in a level's room.
+// The pieces that a player has laid in an order's room.
 import ./grid { Square, square_count }
 import ./room { Layout, Part, Piece, Tile }
 
 pub type Pieces = Map<Square, Piece>
-pub type Refusal = fixture | out_of_stock
+pub type PieceRefusal = fixture | out_of_stock
 
 pub type Machine {
   pub readonly fixtures: Layout,
@@ -11,13 +11,13 @@ pub type Machine {
   pub readonly stock: List<Part>,
   pub readonly pieces: Pieces,
 }
-  // No piece covers anything that came with the level, and no part is used beyond its stock.
+  // No piece covers anything that came with the order, and no part is used beyond its stock.
   claim every square, _ in @pieces { @fixtures[square] == :floor }
   claim every part: Part {
     part == :belt
       or @pieces.values().count(piece => piece.part == part) <= @stock.count(other => other == part)
   }
-  // Building never changes what the level gave.
+  // Building never changes what the order gave.
   claim every method { @fixtures == old @fixtures and @stock == old @stock }
 
 pub fn Machine.new(fixtures: Layout, stock: [Part]) -> Machine {
@@ -80,7 +80,7 @@ pub fn Machine.spare(self, part: Part) -> Int? {
 }
 
 // Lays a piece in place of any that's there, or else says why it can't.
-pub fn Machine.place(edit self, square: Square, piece: Piece) -> Refusal? {
+pub fn Machine.place(edit self, square: Square, piece: Piece) -> PieceRefusal? {
   claim if result is none { @pieces.get(square) == piece } else { identical(self, old self) }
   claim every other: Square {
     other == square or @pieces.get(other) == old @pieces.get(other)
@@ -102,7 +102,7 @@ pub fn Machine.place(edit self, square: Square, piece: Piece) -> Refusal? {
   none
 }
 
-pub fn Machine.remove(edit self, square: Square) -> Refusal? {
+pub fn Machine.remove(edit self, square: Square) -> PieceRefusal? {
   claim every other: Square {
     @pieces.get(other) == if other == square { none } else { old @pieces.get(other) }
   }

@@ -22,7 +22,7 @@ test "the last of a part can be turned, and comes back to stock when it's covere
   expect machine.spare(:copier) == 1
 }
 
-test "a part that the level doesn't stock is refused" {
+test "a part that the order doesn't stock is refused" {
   var machine = empty()
   expect machine.place(1, Piece { part: :stamper(:red), facing: :east }) == :out_of_stock
 }

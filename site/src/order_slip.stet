@@ -1,4 +1,4 @@
-// The slip of paper that says what a level asks for.
+// The slip of paper that says what an order asks for.
 import ./envelope { EnvelopeIcon }
 import ./inquiry { Mailbag }
 import ./letter { Letter, describe }

@@ -1,11 +1,11 @@
 // What starting a machine found out, and which of its histories are worth playing.
+import ./capitals { capitalized }
 import ./history { History }
 import ./inquiry { Mailbag, Trial, Verdict, fills, fits, is_faithful, judge, try_all }
 import ./letter { Letter, Stamp, could_emerge, describe }
 import ./machine { Machine }
 import ./puzzle { Puzzle, stamps_suffice }
 import ./room { Room }
-import ./words { capitalized }
 
 part proofs/report
 

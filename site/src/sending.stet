@@ -35,7 +35,7 @@ action copy_link(address: Text) {
 }
 
 pub view IncomingLink() {
-  var refusal: link.Refusal? = none
+  var refusal: link.LinkRefusal? = none
 
   task take_in {
     restart on router.fragment()

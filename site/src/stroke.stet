@@ -1,10 +1,10 @@
 // What a click or a drag does to a machine, or to the floor of an order that's being written.
+import ./capitals { capitalized }
 import ./draft { Draft, are_alike, is_unique }
 import ./grid { Direction, Square }
 import ./lanes { can_be_crossed, is_fed }
-import ./machine { Machine, Refusal }
+import ./machine { Machine, PieceRefusal }
 import ./room { Part, Piece, Tile }
-import ./words { capitalized }
 
 // Only an author furnishes, and their eraser is the tool that puts down bare floor.
 pub type Tool = lay(Part) | eraser | furnish(Tile)
@@ -57,7 +57,7 @@ fn toward(from: Square, to: Square) -> Direction {
 }
 
 // Belts and the eraser can be dragged over fixtures, so those drags are never refused.
-pub fn Stroke.apply(self, edit machine: Machine) -> Refusal? {
+pub fn Stroke.apply(self, edit machine: Machine) -> PieceRefusal? {
   if not @has_moved { return tap(edit machine, @tool, @start) }
   if @steps.is_empty() { return none }
   match @tool {
@@ -74,7 +74,7 @@ pub fn Stroke.apply(self, edit machine: Machine) -> Refusal? {
   none
 }
 
-fn tap(edit machine: Machine, tool: Tool, square: Square) -> Refusal? {
+fn tap(edit machine: Machine, tool: Tool, square: Square) -> PieceRefusal? {
   if tool == :eraser { return machine.remove(square) }
   :lay(part) = tool else return none
   piece = match machine.pieces.get(square) {

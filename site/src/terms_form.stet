@@ -1,5 +1,6 @@
 // The form on which an author sets an order's mailbags, stamps and stock.
 import icons { Icon }
+import ./capitals { capitalized }
 import ./draft { max_letters, max_mailbags, max_stock }
 import ./frame { Post }
 import ./history { closing_tick }
@@ -8,7 +9,6 @@ import ./letter { Letter, Stamp, candidates, describe }
 import ./room { Tray, every_part }
 import ./toolbox { PartIcon }
 import ./wishes { Wish, Wishes }
-import ./words { capitalized }
 import ./workshop { revise }
 
 const every_letter = candidates(Stamp.all)

@@ -1,7 +1,7 @@
 // The row of tools above the board, and a line about the one that's in hand.
 import icons { Icon }
-import ./room { Part, Piece, Tile, every_part }
 import ./lanes { Lane }
+import ./room { Part, Piece, Tile, every_part }
 import ./stroke { Tool, bolting }
 import ./tile_art { Conveyor, PieceArt, TileArt }
 import ./workshop

@@ -1,5 +1,6 @@
 // The panel under the room, which tells the story of the history that's being played.
 import icons { Icon }
+import ./capitals { capitalized }
 import ./chronicle { narrate }
 import ./history { History, closing_tick }
 import ./inquiry { Outcome }
@@ -7,7 +8,6 @@ import ./letter { describe }
 import ./playback
 import ./report { Track }
 import ./track_art { BlankTrack, ParallelTracks, SingleTrack }
-import ./words { capitalized }
 
 pub view Tracks() {
   <section class="tracks" aria-label="The tracks">

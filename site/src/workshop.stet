@@ -10,7 +10,7 @@ import ./flaws { puzzle_of }
 import ./grid { Square }
 import ./levels
 import ./logbook { Logbook }
-import ./machine { Machine, Pieces, Refusal }
+import ./machine { Machine, Pieces, PieceRefusal }
 import ./playback
 import ./room { every_part }
 import ./sheet { Sheet }
@@ -216,9 +216,9 @@ fn retrace(is_forward: Bool) {
   }
 }
 
-fn after(strokes: [Stroke]) -> (Machine, Refusal?) {
+fn after(strokes: [Stroke]) -> (Machine, PieceRefusal?) {
   var changed = @machine
-  var refusal: Refusal? = none
+  var refusal: PieceRefusal? = none
   for stroke in strokes { refusal = stroke.apply(edit changed) }
   (changed, refusal)
 }
@@ -247,7 +247,7 @@ fn note_change() {
 
 fn change_docket(make_change: pure fn(edit Docket)) { @filed.change(@open_id, make_change) }
 
-table excuse(refusal: Refusal) -> Str {
+table excuse(refusal: PieceRefusal) -> Str {
   :fixture      => "That’s bolted to the floor."
   :out_of_stock => "There are no more of those. Erase one to use it elsewhere."
 }
