@@ -4,7 +4,7 @@ import ./grid { Square }
 import ./inquiry { Mailbag }
 import ./letter { Stamp }
 import ./puzzle { Puzzle }
-import ./room { Layout, Room, Tray }
+import ./room { Layout, Room, Tray, has_way_out }
 
 pub type Flaw = no_slot | no_chute | no_way_out | in_mailbag(index: Int, MailbagFlaw)
 pub type MailbagFlaw = shared_tick(Int) | missing_tray(Tray) | missing_stamp(Tray, Stamp)
@@ -25,16 +25,10 @@ fn layout_flaws(layout: Layout) -> List<Flaw> {
   if not layout.any(tile => tile is :slot(_)) { flaws.push(:no_slot) }
   match layout.find_where(tile => tile is :chute(_)) {
     none => flaws.push(:no_chute)
-    some(square) => if not is_open_chute(layout, square) { flaws.push(:no_way_out) }
+    some(square) => if not has_way_out(layout, square) { flaws.push(:no_way_out) }
   }
 
   flaws
-}
-
-fn is_open_chute(layout: Layout, square: Square) -> Bool {
-  layout[square] is :chute(facing)
-    and grid.neighbor(square, facing) is some(ahead)
-    and layout[ahead] is :floor | :tray(_) | :piece(_)
 }
 
 fn mailbag_flaws(draft: Draft, mailbag: Mailbag) -> List<MailbagFlaw> {
@@ -95,6 +89,9 @@ pub fn puzzle_of(draft: Draft) -> Puzzle? {
   }
 
   if not flaws_of(draft).is_empty() { return none }
+
+  // So the panic below can't be reached, and `from_tiles` can't be made stricter by itself.
+  prove Room.from_tiles(draft.layout) is not none
   Puzzle {
     stamps: draft.stamps(),
     stock: draft.stock,

@@ -36,13 +36,24 @@ pub type Room { pub readonly tiles: Layout, pub readonly chute: Square, pub read
 // This is none unless the tiles have a slot and exactly one chute, which has a way out.
 pub fn Room.from_tiles(tiles: Layout) -> Room? {
   claim if result is some(room) { room.tiles == tiles }
+  claim (result is not none)
+    == ((any square: Square { tiles[square] is :slot(_) }) and any square: Square {
+      has_way_out(tiles, square)
+        and every other: Square { other == square or tiles[other] is not :chute(_) }
+    })
 
   chute = try tiles.find_where(tile => tile is :chute(_))
   slot = try tiles.find_where(tile => tile is :slot(_))
   if tiles.find_last_where(tile => tile is :chute(_)) != chute { return none }
-  :chute(facing) = tiles[chute] else return none
-  if tiles[try grid.neighbor(chute, facing)] is :crate | :slot(_) { return none }
+  if not has_way_out(tiles, chute) { return none }
   Room { tiles, chute, slot }
+}
+
+// Whether there's a chute on this square, which faces one that a letter can go to.
+pub fn has_way_out(tiles: Layout, chute: Square) -> Bool {
+  tiles[chute] is :chute(facing)
+    and grid.neighbor(chute, facing) is some(ahead)
+    and tiles[ahead] is :floor | :tray(_) | :piece(_)
 }
 
 // A piece only ever goes on bare floor.
