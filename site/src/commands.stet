@@ -1,5 +1,6 @@
 // The keyboard shortcuts that work anywhere on the page.
 import widgets/shortcuts { Command }
+import ./furniture { Furniture }
 import ./playback
 import ./room { every_part }
 import ./stroke { Tool, bolting }
@@ -21,14 +22,8 @@ const for_playing: List<Command<Action>> = [
   picking(:eraser, "e"),
 ]
 
-const for_editing: List<Command<Action>> = [
-  picking(:furnish(:crate), "x"),
-  picking(:furnish(:slot(:east)), "l"),
-  picking(:furnish(:chute(:east)), "c"),
-  picking(:furnish(:tray(:a)), "a"),
-  picking(:furnish(:tray(:b)), "b"),
-  picking(:furnish(:floor), "e"),
-]
+const for_editing = Furniture.all.map(item => picking(:furnish(item.tile), item.keys))
+  + [picking(:furnish(:floor), "e")]
 
 pub live commands = always_there
   + if workshop.is_editing {

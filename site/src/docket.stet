@@ -3,8 +3,7 @@ import bytes { Bytes }
 import json { Json }
 import ./draft { Draft }
 import ./flaws { puzzle_of }
-import ./logbook { readable_pieces }
-import ./machine { Machine, Pieces, is_allowed }
+import ./machine { Machine, Pieces, is_allowed, readable_pieces }
 import ./touches { are_finishing_touches, is_touched_up }
 import ./wording { Wording }
 

@@ -105,7 +105,8 @@ pub fn Draft.stamps(self) -> List<Stamp> {
   Stamp.all.filter(stamp => @has_stamp(stamp))
 }
 
-// The mailbags, with their letters in the order that they come.
+// The mailbags, with their letters in the order that they come. If an unfinished order has two at
+// one tick, the slip lists them as they were entered, so this doesn't sort as likeness.stet does.
 pub fn Draft.sorted_mailbags(self) -> List<Mailbag> {
   claim result.size == @mailbags.size and every index, mailbag in @mailbags {
     result[index].wishes == mailbag.wishes and is_permutation(result[index].post, mailbag.post)

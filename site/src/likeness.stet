@@ -29,13 +29,15 @@ pub fn Likeness.of(parcel: Parcel) -> Likeness {
     layout: draft.layout,
     stock: every_part.map(part => if part == :belt { 0 } else { draft.stock_of(part) }),
     stamps: Stamp.all.map(stamp => draft.has_stamp(stamp)),
-    mailbags: draft.mailbags.map(mailbag => Mailbag { ..mailbag, post: in_order(mailbag.post) }),
+    mailbags: draft.mailbags.map(mailbag => Mailbag { ..mailbag, post: canonical(mailbag.post) }),
   }
 }
 
 pub fn Likeness.fingerprint(self) -> Text { codec.hex(sha256.sha256(json.encode(self))) }
 
-fn in_order(post: [Post]) -> List<Post> { post.sorted_by(rank) }
+// Unlike `Draft.sorted_mailbags`, this breaks ties by the stamps, so that the same letters always
+// give the same list, however they were entered.
+fn canonical(post: [Post]) -> List<Post> { post.sorted_by(rank) }
 
 fn rank(post: Post) -> (Int, Bool, Bool, Bool) {
   (post.tick, post.letter.is_reply, post.letter.is_red, post.letter.is_blue)
@@ -46,20 +48,20 @@ pub fn are_one_order(one: Parcel, other: Parcel) -> Bool {
 
   prove every mailbag in one.draft.mailbags {
     every rival in other.draft.mailbags {
-      (in_order(mailbag.post) == in_order(rival.post)) == is_permutation(mailbag.post, rival.post)
+      (canonical(mailbag.post) == canonical(rival.post)) == is_permutation(mailbag.post, rival.post)
     }
   } by {
-    has_one_order(mailbag.post, rival.post)
+    has_one_canonical_form(mailbag.post, rival.post)
   }
 
   Likeness.of(one) == Likeness.of(other)
 }
 
-proof fn has_one_order(one: [Post], other: [Post]) {
-  claim (in_order(one) == in_order(other)) == is_permutation(one, other)
+proof fn has_one_canonical_form(one: [Post], other: [Post]) {
+  claim (canonical(one) == canonical(other)) == is_permutation(one, other)
 
   if is_permutation(one, other) {
-    permutation_sorted(in_order(one), in_order(other), (a, b) => rank(a) < rank(b))
+    permutation_sorted(canonical(one), canonical(other), (a, b) => rank(a) < rank(b))
   }
 }
 

@@ -2,14 +2,13 @@
 import json { Json }
 import ./grid { Square }
 import ./level { Level }
-import ./machine { Machine, is_allowed }
-import ./room { Piece }
+import ./machine { Machine, Pieces, is_allowed, readable_pieces }
 
 // The maps are keyed by a level's id.
 pub data Logbook is Json {
   // Only older saves have this. The open order's id now has a key of its own.
   open_level: Text = "",
-  machines: Map<Text, Map<Square, Piece>> = Map(),
+  machines: Map<Text, Pieces> = Map(),
   fewest_pieces: Map<Text, Int> = Map(),
 }
 
@@ -30,16 +29,6 @@ fn salvage(text: Str) -> Logbook? {
   }
 
   book
-}
-
-pub fn readable_pieces(pairs: json.Items) -> Map<Square, Piece> {
-  var pieces = Map<Square, Piece>()
-  for pair in copy pairs {
-    (square, piece) = pair.decode<(Square, Piece)>() catch _ { continue }
-    pieces[square] = piece
-  }
-
-  pieces
 }
 
 // The saved pieces are laid again one by one, so any that break the level's rules are left out.

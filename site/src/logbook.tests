@@ -9,7 +9,7 @@ fn random_logbook(seed: u32) -> Logbook {
   var rng = random.new(seed)
   var book = Logbook { open_level: "second" }
   for id in ["first", "second", "third"] {
-    var pieces = Map<Square, Piece>()
+    var pieces = Pieces()
     for _ in 0..rng.below(4) {
       square = rng.below(square_count)
       pieces[square] = random_piece(edit rng, every_part)

@@ -1,4 +1,5 @@
 // The pieces that a player has laid in an order's room.
+import json
 import ./grid { Square, square_count }
 import ./room { Layout, Part, Piece, Tile }
 
@@ -128,4 +129,15 @@ pub fn Machine.tiles(self) -> Layout {
 
 pub spec fn Machine.tile_at(self, square: Square) -> Tile {
   if @pieces.get(square) is some(piece) { :piece(piece) } else { @fixtures[square] }
+}
+
+// Reads saved pieces one by one, so that one which makes no sense doesn't spoil the rest.
+pub fn readable_pieces(pairs: json.Items) -> Pieces {
+  var pieces = Pieces()
+  for pair in copy pairs {
+    (square, piece) = pair.decode<(Square, Piece)>() catch _ { continue }
+    pieces[square] = piece
+  }
+
+  pieces
 }

@@ -1,12 +1,11 @@
 // The row of tools above the board, and a line about the one that's in hand.
 import icons { Icon }
+import ./furniture { Furniture }
 import ./lanes { Lane }
-import ./room { Part, Piece, Tile, every_part }
+import ./room { Part, Piece, every_part }
 import ./stroke { Tool, bolting }
 import ./tile_art { Conveyor, PieceArt, TileArt }
 import ./workshop
-
-const furniture: List<Tile> = [:crate, :slot(:east), :chute(:east), :tray(:a), :tray(:b)]
 
 pub view Toolbox() {
   <div class="toolbox">
@@ -56,9 +55,9 @@ pub view Toolbox() {
 
 pub view AuthorsToolbox() {
   <div class="tools furniture" role="group" aria-label="Fixtures">
-    for index, tile in furniture key index {
-      <ToolButton tool={:furnish(tile)}>
-        <svg viewBox="-62 -50 124 100" aria-hidden="true"><TileArt tile={tile}/></svg>
+    for item in Furniture.all {
+      <ToolButton tool={:furnish(item.tile)}>
+        <svg viewBox="-62 -50 124 100" aria-hidden="true"><TileArt tile={item.tile}/></svg>
       </ToolButton>
     }
     <Eraser/>
