@@ -1,100 +1,62 @@
-// The player's own orders. They're saved apart from the logbook, which has the twelve.
-import json
+// The whole list of the player's own orders. It's only read, and changes go to the drawers.
 import ./docket { Docket, Parcel }
+import ./drawer { Drawer }
 import ./likeness { Likeness, are_one_order, look_the_same }
 
-pub type Cabinet {
-  // They're keyed by id, with the oldest first.
-  pub readonly dockets: Map<Text, Docket> = Map(),
-  // How many saved orders were left out when this was read.
-  pub readonly unreadable: Size = 0,
-}
+// They're keyed by id, with the oldest first.
+pub type Cabinet { pub readonly dockets: Map<Text, Docket> }
 
-pub fn Cabinet.new() -> Cabinet { Cabinet {} }
-
-pub fn Cabinet.joined(parts: [Cabinet]) -> Cabinet {
-  var whole = Cabinet { unreadable: parts.sum(part => part.unreadable) }
-  for part in parts {
-    for id, docket in part.dockets { whole.dockets[id] = docket }
+// If two drawers have one order, it's listed in the earlier's place, as the later has it.
+pub fn Cabinet.of(drawers: [Drawer]) -> Cabinet {
+  var dockets = Map<Text, Docket>()
+  for drawer in drawers {
+    for id, docket in drawer.dockets { dockets[id] = docket }
   }
 
-  whole
+  Cabinet { dockets }
 }
 
-pub fn Cabinet.readable(self) -> Cabinet { Cabinet { dockets: @dockets } }
+// Where a link leads: to an order that has been received already, or to one that has to be added.
+pub type Destination = known(id: Text) | new(id: Text, docket: Docket)
 
-// Each order has a line to itself, so no damage to one can make another unreadable.
-pub fn to_text(cabinet: Cabinet) -> Text {
-  cabinet.dockets.map((id, docket) => json.encode((id, copy docket))).join("\n")
-}
-
-pub fn from_text(text: Str) -> Cabinet {
-  lines = text.lines()
-  entries = lines.filter_map(entry_in)
-  Cabinet { unreadable: lines.size - entries.size, dockets: Map.of_pairs(entries) }
-}
-
-fn entry_in(line: Str) -> (Text, Docket)? {
-  {
-    saved = json.parse(line)
-    (saved.root().item(0).text(), Docket.from_saved(saved.root().item(1)))
-  } catch _ {
-    return none
+pub fn Cabinet.destination_of(self, parcel: Parcel) -> Destination {
+  claim match result {
+    :known(id) => @dockets.get(id) is some(docket) and is_received_as(docket, parcel)
+    :new(id, docket) =>
+      not @dockets.has(id) and docket == Docket.received(parcel) and is_received_as(docket, parcel)
   }
-}
-
-pub fn Cabinet.add(edit self, id: Str, docket: Docket) {
-  require not @dockets.has(id)
-  claim @dockets.get(id) == docket
-  claim every other: Text {
-    other == id or @dockets.get(other) == old @dockets.get(other)
-  }
-
-  @dockets[id] = docket
-}
-
-// Every tab gives an order the same id, so those that receive it at once don't make doubles.
-pub fn Cabinet.id_for(self, parcel: Parcel) -> Text {
-  claim not @dockets.has(result)
-
-  var id = Likeness.of(parcel).fingerprint()
-
-  // It's taken if the order is here already, though it may have lost its par to a damaged save.
-  while @dockets.has(id) { id.add("+") }
-  id
-}
-
-// Gives the id that the order is under. That's `new_id`, unless it has been received before.
-pub fn Cabinet.receive(edit self, new_id: Str, parcel: Parcel) -> Text {
-  require not @dockets.has(new_id)
-  claim @dockets.get(result) is some(docket) and is_received_as(docket, parcel)
-  claim every id, docket in old @dockets { @dockets.get(id) == docket }
 
   // It's added just when no received order looks the same, so two links never make a double.
-  claim if any _, docket in old @dockets { is_received_as(docket, parcel) } {
-    identical(self, old self)
-  } else {
-    @dockets.get(result) == Docket.received(parcel)
-  }
+  claim (result is :known(_)) == any _, docket in @dockets { is_received_as(docket, parcel) }
 
   // Opening the same link twice never makes two orders.
-  claim if any _, docket in old @dockets { docket.is_received and docket.parcel() == parcel } {
-    identical(self, old self)
+  claim if any _, docket in @dockets { docket.is_received and docket.parcel() == parcel } {
+    result is :known(_)
   }
 
   // Of doubles that were saved, it goes to the older, so every link to them goes to the same one.
-  claim every index, entry in (old @dockets).entry_list() {
-    if entry.key == result {
-      every earlier in 0..index { not is_received_as((old @dockets).value_at(earlier), parcel) }
+  claim every index, entry in @dockets.entry_list() {
+    if result == :known(entry.key) {
+      every earlier in 0..index { not is_received_as(@dockets.value_at(earlier), parcel) }
     }
   }
 
   for id, docket in @dockets {
-    if is_received_lookalike(docket, parcel) { return id }
+    if is_received_lookalike(docket, parcel) { return :known(id) }
   }
 
-  @add(new_id, Docket.received(parcel))
-  new_id
+  :new(@unused_id_for(parcel), Docket.received(parcel))
+}
+
+// Every tab gives an order the same id, so those that receive it at once don't make doubles.
+fn Cabinet.unused_id_for(self, parcel: Parcel) -> Text {
+  claim not @dockets.has(result)
+
+  var id = Likeness.of(parcel).fingerprint()
+
+  // It's taken if the order is here already, but has lost its par to a damaged save.
+  while @dockets.has(id) { id.add("+") }
+  id
 }
 
 spec fn is_received_as(docket: Docket, parcel: Parcel) -> Bool {
@@ -103,21 +65,4 @@ spec fn is_received_as(docket: Docket, parcel: Parcel) -> Bool {
 
 fn is_received_lookalike(docket: Docket, parcel: Parcel) -> Bool {
   docket.is_received and docket.parcel() is some(held) and are_one_order(held, parcel)
-}
-
-// This does nothing if there's no such order, as when another tab has just deleted it.
-pub fn Cabinet.change(edit self, id: Str, make_change: pure fn(edit Docket)) {
-  claim every other: Text {
-    other == id or @dockets.get(other) == old @dockets.get(other)
-  }
-
-  if edit @dockets.get(id) is some(docket) { make_change(edit docket) }
-}
-
-pub fn Cabinet.delete(edit self, id: Str) {
-  claim every other: Text {
-    @dockets.get(other) == if other == id { none } else { old @dockets.get(other) }
-  }
-
-  @dockets.retain((other, _) => other != id)
 }

@@ -1,8 +1,8 @@
 // The order that the tests of writing and sending begin from.
 import test_tabs { BrowserTab, open_tab }
-import ./cabinet { Cabinet }
 import ./docket { Docket, Parcel }
 import ./draft { Draft }
+import ./drawer { Drawer }
 import ./grid { Direction, Square }
 import ./helpers { at, plain }
 import ./inquiry { Mailbag }
@@ -61,9 +61,9 @@ pub fn solved() -> Docket {
 
 // An order as a line of a save.
 pub fn line_of(id: Str, docket: Docket) -> Text {
-  var orders = Cabinet()
+  var orders = Drawer()
   orders.add(id, docket)
-  cabinet.to_text(orders)
+  drawer.to_text(orders)
 }
 
 // Today's saves give each order a key of its own, and older ones have them all under one.

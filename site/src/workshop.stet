@@ -35,7 +35,7 @@ live filed = filing(on.outside_change: follow_other_tab())
 // twelve.
 live last_opened = storage.slot<Text>("open", "")
 
-pub live dockets = @filed.orders.dockets
+pub live dockets = @filed.cabinet.dockets
 pub var open_id: Text = or_first_level(@last_opened.found else @saved.value.open_level)
 pub live docket: Docket? = @dockets.get(@open_id)
 
@@ -83,10 +83,10 @@ task warn_of_lost_work {
 }
 
 task warn_of_lost_orders {
-  run while @filed.orders.unreadable > 0
+  run while @filed.unreadable > 0
 
   toasts.show(
-    "{@filed.orders.unreadable} of your orders couldn’t be read, and had to be left out.",
+    "{@filed.unreadable} of your orders couldn’t be read, and had to be left out.",
     kind: :warning,
     duration: 0s,
   )

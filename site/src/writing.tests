@@ -1,6 +1,6 @@
 // Whole sessions of writing an order on the page.
 import test_tabs { BrowserTab, css, open_tab }
-import ./cabinet
+import ./drawer
 import ./early_bird
 import ./player { figures, lay, own_orders, square, standing_on, verdict }
 
@@ -22,7 +22,7 @@ test "Early Bird can be written by keyboard, and its par follows the author's be
   }
 
   tab.type("Tray A by tick", "2")
-  saved = cabinet.from_text(player.saves(tab)[try player.newest_orders_key(tab)])
+  saved = drawer.from_text(player.saves(tab)[try player.newest_orders_key(tab)])
   expect saved.dockets.value_at(0).draft == early_bird.draft() and figures(tab) == ["0", "–", "–"]
 
   tab.press_in("Play the order", "enter")
