@@ -12,6 +12,7 @@ import ./handbook { Handbook }
 import ./levels
 import ./order_slip { OrderSlip }
 import ./postmark { Postmark }
+import ./saves
 import ./sending { IncomingLink }
 import ./terms_form { TermsForm }
 import ./toolbox { AuthorsToolbox, Toolbox }
@@ -20,7 +21,7 @@ import ./workshop
 import ./your_orders { YourOrders }
 
 // No order is deleted until the player has said yes.
-claim before workshop.delete_order(_) { dialog.confirm returned true }
+claim before saves.delete_docket(_) { dialog.confirm returned true }
 
 view Page() {
   var is_reading = false
@@ -87,5 +88,5 @@ view LevelStamp(index: Int) {
 
   <span class="sr-only">"Order "</span>
   "{index + 1}"
-  <Postmark best={workshop.fewest_pieces.get(@level.id)} par={@level.par}/>
+  <Postmark best={saves.fewest_pieces.get(@level.id)} par={@level.par}/>
 }

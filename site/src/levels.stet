@@ -24,6 +24,9 @@ pub const all: List<Level> = [
   after_hours,
 ]
 
+// This is none for the id of one of the player's own orders.
+pub fn index_of(id: Str) -> Size? { all.find_where(level => level.id == id) }
+
 const plain = Letter {}
 const red = plain.stamped(:red)
 const blue = plain.stamped(:blue)

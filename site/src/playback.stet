@@ -52,7 +52,7 @@ pub action start() {
     @tried += 1
   }
 
-  workshop.record_if_solved()
+  workshop.save_score_if_solved()
 
   // The player may have chosen a try to watch already.
   if @reel.is_empty() { play(found.reel()) }

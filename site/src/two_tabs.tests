@@ -100,3 +100,12 @@ test "a drag outlasts another tab's change to the title, but not one to the dead
   first.pointer_up()
   expect player.title_in(first) == title and figures(first) == [pieces, "3", "3"]
 }
+
+test "building in a copy that another tab has just deleted leaves Order 1 alone" {
+  tab = open_tab("/")
+  for control in ["Write an order", "Play the order"] { tab.click(control) }
+  tab.store(:local, try player.newest_orders_key(tab), none, is_heard: false)
+  for name in ["A1", "B1"] { tab.press_in(square(name), "enter") }
+  tab.reload()
+  expect tab.is_visible("Order no. 1") and figures(tab) == ["4", "7", "–"]
+}

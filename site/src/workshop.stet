@@ -1,19 +1,16 @@
 // The order that's open, and the machine that the player is building for it.
 import page
-import storage
 import extra/undo
 import widgets/toasts
 import ./docket { Docket, Parcel }
 import ./draft { Draft }
-import ./filing { filing }
 import ./flaws { puzzle_of }
 import ./grid { Square }
 import ./levels
-import ./logbook { Logbook }
 import ./machine { Machine, Pieces, PieceRefusal }
 import ./playback
 import ./room { every_part }
-import ./sheet { Sheet }
+import ./saves
 import ./stroke { Stroke, Tool }
 import ./touches { is_touched_up }
 import ./wording { Wording }
@@ -22,30 +19,15 @@ import ./wording { Wording }
 // would erase another tab's work.
 data Shelved { pieces: Pieces, edits: undo.History<Pieces> }
 
-live saved = storage.slot(
-  "logbook",
-  Logbook {},
-  from_text: logbook.from_text,
-  on.outside_change: follow_other_tab(),
-)
+pub var open_id: Text = saves.or_first_level(saves.last_opened_id)
+pub live docket: Docket? = saves.dockets.get(@open_id)
 
-live filed = filing(on.outside_change: follow_other_tab())
-
-// This isn't in the logbook, or opening an order could undo another tab's work on one of the
-// twelve.
-live last_opened = storage.slot<Text>("open", "")
-
-pub live dockets = @filed.cabinet.dockets
-pub var open_id: Text = or_first_level(@last_opened.found else @saved.value.open_level)
-pub live docket: Docket? = @dockets.get(@open_id)
+// Order 1 stands in for an order that has just been deleted, until the workshop has left it.
+live shown_id = saves.or_first_level(@open_id)
 
 // This is none while one of the player's own orders is open.
-pub live level_index = levels.all.find_where(it => it.id == or_first_level(@open_id))
-
-pub live sheet = match @level_index {
-  some(index) => Sheet.of_level(levels.all[index], @saved.value)
-  none => Sheet.of_docket(@dockets[@open_id])
-}
+pub live level_index = levels.index_of(@shown_id)
+pub live sheet = saves.sheet_of(@shown_id)
 
 // These are this tab's own copies, by which it can tell when another tab has changed the order.
 pub var draft = @sheet.draft
@@ -62,7 +44,6 @@ pub live can_edit = @docket?.is_received == false
 pub live puzzle = puzzle_of(@draft)
 pub live parts = every_part.filter(part => part == :belt or @draft.stock.has(part))
 pub live eraser: Tool = if @is_editing { :furnish(:floor) } else { :eraser }
-pub live fewest_pieces = @saved.value.fewest_pieces
 pub live can_undo = @edits.can_undo()
 pub live can_redo = @edits.can_redo()
 
@@ -73,37 +54,13 @@ pub live preview = if @is_editing {
   after(@drags.values()).0
 }
 
-task warn_of_lost_work {
-  run while @saved.is_unreadable
-
-  toasts.show(
-    "Your saved machines and scores couldn’t be read, so the game has started afresh.",
-    kind: :warning,
-  )
-}
-
-task warn_of_lost_orders {
-  run while @filed.unreadable > 0
-
-  toasts.show(
-    "{@filed.unreadable} of your orders couldn’t be read, and had to be left out.",
-    kind: :warning,
-    duration: 0s,
-  )
-}
-
-// An id may name an order that has been deleted, or that couldn't be read.
-fn or_first_level(id: Str) -> Text {
-  if @dockets.has(id) or levels.all.any(it => it.id == id) { id } else { levels.all[0].id }
-}
-
 pub fn open(take id: Text) {
   if id == @open_id { return }
   @shelf[@open_id] = Shelved { pieces: @machine.pieces, edits: @edits }
   @open_id = id
   @is_editing = false
   @tool = :lay(:belt)
-  @last_opened.set(id)
+  saves.save_last_opened(id)
   load_machine()
   @edits.clear()
   if @shelf.swap_remove(id) is some(left) and left.pieces == @machine.pieces { @edits = left.edits }
@@ -111,12 +68,12 @@ pub fn open(take id: Text) {
 
 pub fn write_order() {
   id = page.uuid()
-  @filed.add(id, Docket.written(@sheet.wording, @draft))
+  saves.add_docket(id, Docket.written(@sheet.wording, @draft))
   open(id)
   set_editing(true)
 }
 
-pub fn receive(parcel: Parcel) { open(@filed.receive(parcel)) }
+pub fn receive(parcel: Parcel) { open(saves.receive(parcel)) }
 
 pub fn set_editing(is_on: Bool) {
   if is_on == @is_editing { return }
@@ -125,7 +82,7 @@ pub fn set_editing(is_on: Bool) {
   @drags.clear()
 }
 
-pub fn reword(wording: Wording) { change_docket(it => it.reword(wording)) }
+pub fn reword(wording: Wording) { saves.change_docket(@open_id, it => it.reword(wording)) }
 
 pub fn revise(make_change: fn(edit Draft)) {
   var changed = @draft
@@ -139,7 +96,7 @@ pub fn revise(make_change: fn(edit Draft)) {
   if refitted.pieces != @machine.pieces { @edits.record(@machine.pieces) }
   @draft = changed
   @machine = refitted
-  change_docket(it => it.revise(changed))
+  saves.change_docket(@open_id, it => it.revise(changed))
 
   // The author can't see that machine, and wouldn't otherwise know what had gone wrong.
   if should_keep_par and @sheet.par is none {
@@ -148,17 +105,17 @@ pub fn revise(make_change: fn(edit Draft)) {
 }
 
 pub fn delete_order(id: Str) {
-  @filed.delete(id)
+  saves.delete_docket(id)
   leave_deleted_orders()
 }
 
 // An order that's received again has the same id, and mustn't get its old Undo back.
 fn leave_deleted_orders() {
-  open(or_first_level(@open_id))
-  @shelf.retain((id, _) => or_first_level(id) == id)
+  open(saves.or_first_level(@open_id))
+  @shelf.retain((id, _) => saves.has_order(id))
 }
 
-fn follow_other_tab() {
+pub fn follow_other_tab() {
   leave_deleted_orders()
   if @sheet.saved_machine.pieces != @machine.pieces { @edits.clear() }
   if @sheet.draft != @draft or @sheet.saved_machine != @machine { load_machine() }
@@ -192,13 +149,7 @@ pub fn apply(stroke: Stroke) {
   commit(changed)
 }
 
-pub fn record_if_solved() {
-  built = @machine
-  match @level_index {
-    some(index) => @saved.change(it => it.credit(levels.all[index], built))
-    none => change_docket(it => it.credit(built.pieces))
-  }
-}
+pub fn save_score_if_solved() { saves.save_score_if_solved(@open_id, @machine) }
 
 pub fn reset() { commit(@sheet.first_machine) }
 
@@ -211,8 +162,7 @@ fn retrace(is_forward: Bool) {
   while if is_forward { @edits.redo(edit pieces) } else { @edits.undo(edit pieces) } {
     rebuilt = @draft.machine_of(pieces)
     if rebuilt == @machine { continue }
-    @machine = rebuilt
-    return note_change()
+    return save_machine(rebuilt)
   }
 }
 
@@ -232,20 +182,14 @@ fn furnished(strokes: [Stroke]) -> Draft {
 fn commit(changed: Machine) {
   if changed == @machine { return }
   @edits.record(@machine.pieces)
-  @machine = changed
-  note_change()
+  save_machine(changed)
 }
 
-fn note_change() {
+fn save_machine(changed: Machine) {
   playback.stop()
-  built = @machine
-  match @level_index {
-    some(index) => @saved.change(it => it.keep(levels.all[index], built))
-    none => change_docket(it => it.keep(built.pieces))
-  }
+  @machine = changed
+  saves.save_machine(@open_id, changed)
 }
-
-fn change_docket(make_change: pure fn(edit Docket)) { @filed.change(@open_id, make_change) }
 
 table excuse(refusal: PieceRefusal) -> Str {
   :fixture      => "That’s bolted to the floor."

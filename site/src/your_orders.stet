@@ -4,6 +4,7 @@ import widgets/dialog
 import ./docket { Docket }
 import ./flaws { flaws_of }
 import ./postmark { Postmark }
+import ./saves
 import ./workshop
 
 pub view YourOrders(on.close) {
@@ -14,11 +15,11 @@ pub view YourOrders(on.close) {
         <Icon name={icons.x}/>
       </button>
     </header>
-    if workshop.dockets.is_empty() {
+    if saves.dockets.is_empty() {
       <p>"There are none yet. Write an order, or open a link that a friend has sent."</p>
     }
     <ul class="list" tabindex="-1">
-      for id, docket in workshop.dockets {
+      for id, docket in saves.dockets {
         <li>
           <button
             class="plain entry"
