@@ -10,6 +10,7 @@ import ./double_click { ignore_second_halves }
 import ./findings { Findings, StartButton, VerdictCard }
 import ./handbook { Handbook }
 import ./levels
+import ./open_order
 import ./order_slip { OrderSlip }
 import ./postmark { Postmark }
 import ./saves
@@ -48,7 +49,7 @@ view Page() {
     </header>
     <main>
       <tabs.Panel id="orders" class="desk">
-        <OrderSlip key={workshop.open_id}/>
+        <OrderSlip key={open_order.id}/>
         <div class="bench">
           if workshop.is_editing { <AuthorsToolbox/> } else { <Toolbox/> }
           <Board/>
@@ -74,7 +75,7 @@ view LevelTabs() {
     id="orders"
     aria-label="Orders"
     items={List.filled_by(levels.all.size, index => some(Int(index)))}
-    selected={workshop.level_index}
+    selected={open_order.level_index}
     on.select={workshop.open(levels.all[value else return].id)}
   >
     view label(item) {

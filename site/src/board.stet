@@ -1,5 +1,6 @@
 // The mail room as something to build in. A clear button lies over each square of the picture.
 import ./grid { Direction, Square, square_count }
+import ./open_order
 import ./playback
 import ./room_art { RoomArt }
 import ./stroke { Stroke }
@@ -11,7 +12,7 @@ const right_button = 2
 var cursor: Square = square_count / 2
 
 pub view Board() {
-  live tiles = workshop.machine.tiles()
+  live tiles = open_order.machine.tiles()
 
   <div class="frame" class.playing={playback.is_playing} class.editing={workshop.is_editing}>
     <RoomArt machine={workshop.preview} history={playback.on_stage} tick={playback.tick}/>

@@ -1,6 +1,8 @@
 // The keyboard shortcuts that work anywhere on the page.
 import widgets/shortcuts { Command }
+import ./edits
 import ./furniture { Furniture }
+import ./open_order
 import ./playback
 import ./room { every_part }
 import ./stroke { Tool, bolting }
@@ -29,7 +31,7 @@ pub live commands = always_there
   + if workshop.is_editing {
     for_editing + numbered(every_part.map(bolting))
   } else {
-    for_playing + numbered(workshop.parts.map(part => Tool.lay(part)))
+    for_playing + numbered(open_order.parts.map(part => Tool.lay(part)))
   }
 
 fn numbered(tools: [Tool]) -> List<Command<Action>> {
@@ -48,8 +50,8 @@ pub fn run_shortcut(event: KeyEvent) {
     :start => playback.start()
     :pause => playback.toggle_pause()
     :step(ticks) => playback.seek(playback.tick + ticks)
-    :undo => workshop.undo_edit()
-    :redo => workshop.redo_edit()
+    :undo => edits.undo_step()
+    :redo => edits.redo_step()
     :cancel_drag => workshop.cancel_all_drags()
     :pick(tool) => workshop.pick(tool)
   }

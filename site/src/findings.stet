@@ -6,12 +6,13 @@ import ./flaws { flaws_of }
 import ./inquiry { Outcome, Verdict }
 import ./letter { Letter, candidates, describe }
 import ./levels
+import ./open_order
 import ./playback
 import ./report { Finding, Report }
 import ./workshop
 
 pub view StartButton() {
-  <button class="primary start" disabled={workshop.puzzle is none} on.click={playback.start()}>
+  <button class="primary start" disabled={open_order.puzzle is none} on.click={playback.start()}>
     <Icon name={icons.power}/>
     "Start the machine"
   </button>
@@ -19,10 +20,10 @@ pub view StartButton() {
 
 pub view VerdictCard() {
   <div class="verdict" role="status">
-    if workshop.puzzle is none {
+    if open_order.puzzle is none {
       <h2>"This order can’t be started"</h2>
-      for index, flaw in flaws_of(workshop.draft) key index {
-        <p class="unfilled">{flaw.sentence(workshop.draft.mailbags.size)}</p>
+      for index, flaw in flaws_of(open_order.draft) key index {
+        <p class="unfilled">{flaw.sentence(open_order.draft.mailbags.size)}</p>
       }
     } else if playback.is_trying {
       <h2>"Trying each letter…"</h2>
@@ -42,7 +43,7 @@ view Ruling(report: Report) {
   <h2 class="stamped {report.verdict.name}">{headline(report.verdict)}</h2>
   <p>{report.explanation()}</p>
   if report.verdict == :solved
-      and workshop.level_index is some(index)
+      and open_order.level_index is some(index)
       and index + 1 < levels.all.size {
     <button class="next-order" on.click={open_level(index + 1)}>
       "Next order"
@@ -71,13 +72,13 @@ pub view Findings() {
   }
 
   <section class="findings" aria-label="Histories">
-    for mailbag in 0..workshop.draft.mailbags.size {
+    for mailbag in 0..open_order.draft.mailbags.size {
       <h3>
         <span>"Out"</span>
         <span>"In"</span>
-        if workshop.draft.mailbags.size > 1 { "Mailbag {mailbag + 1}" } else { "History" }
+        if open_order.draft.mailbags.size > 1 { "Mailbag {mailbag + 1}" } else { "History" }
       </h3>
-      for guess in candidates(workshop.draft.stamps()) key describe(guess) {
+      for guess in candidates(open_order.draft.stamps()) key describe(guess) {
         match @revealed.first_where(it => it.mailbag == mailbag and it.trial.guess == guess) {
           some(finding) => <TriedRow finding={finding}/>
           none => <UntriedRow guess={guess}/>

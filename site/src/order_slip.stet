@@ -2,6 +2,7 @@
 import ./envelope { EnvelopeIcon }
 import ./inquiry { Mailbag }
 import ./letter { Letter, describe }
+import ./open_order
 import ./postmark { Postmark }
 import ./room { Layout, Tray }
 import ./sending { LinkToSend }
@@ -9,43 +10,41 @@ import ./wording_fields { WordingFields }
 import ./workshop
 
 pub view OrderSlip() {
-  live sheet = workshop.sheet
-
   <section id="order-slip" class="slip light" aria-label="The order">
     <p class="serial">
-      if workshop.level_index is some(index) {
+      if open_order.level_index is some(index) {
         "Order no. {index + 1}"
       } else {
-        if workshop.can_edit { "Written by you" } else { "Sent to you" }
-        <Postmark best={@sheet.best} par={@sheet.par}/>
+        if open_order.can_edit { "Written by you" } else { "Sent to you" }
+        <Postmark best={open_order.best} par={open_order.par}/>
       }
     </p>
-    if workshop.can_edit { <ModeSwitch/> }
+    if open_order.can_edit { <ModeSwitch/> }
     if workshop.is_editing {
-      <WordingFields wording={@sheet.wording} on.change={workshop.reword(value)}/>
+      <WordingFields wording={open_order.wording} on.change={workshop.reword(value)}/>
     } else {
-      <h2>{@sheet.wording.title}</h2>
-      <p class="story">{@sheet.wording.story}</p>
+      <h2>{open_order.wording.title}</h2>
+      <p class="story">{open_order.wording.story}</p>
     }
-    for index, mailbag in @sheet.draft.sorted_mailbags() key index {
+    for index, mailbag in open_order.draft.sorted_mailbags() key index {
       <div class="mailbag">
-        if @sheet.draft.mailbags.size > 1 { <h3>"Mailbag {index + 1}"</h3> }
-        <Terms mailbag={mailbag} layout={@sheet.draft.layout}/>
+        if open_order.draft.mailbags.size > 1 { <h3>"Mailbag {index + 1}"</h3> }
+        <Terms mailbag={mailbag} layout={open_order.draft.layout}/>
       </div>
     }
     <dl>
-      <Figure name="Pieces" count={workshop.machine.pieces.size}/>
-      <Figure name="Par" count={@sheet.par}/>
-      <Figure name="Your best" count={@sheet.best}/>
+      <Figure name="Pieces" count={open_order.machine.pieces.size}/>
+      <Figure name="Par" count={open_order.par}/>
+      <Figure name="Your best" count={open_order.best}/>
     </dl>
-    if not workshop.is_editing and not @sheet.wording.hint.is_empty() {
+    if not workshop.is_editing and not open_order.wording.hint.is_empty() {
       // The first order's hint is also the tutorial.
-      <details open={workshop.level_index == 0}>
+      <details open={open_order.level_index == 0}>
         <summary>"Ask the old clerk"</summary>
-        <p>{@sheet.wording.hint}</p>
+        <p>{open_order.wording.hint}</p>
       </details>
     }
-    if workshop.docket is some(docket) { <LinkToSend parcel={docket.parcel()}/> }
+    if open_order.docket is some(docket) { <LinkToSend parcel={docket.parcel()}/> }
   </section>
 }
 

@@ -1,8 +1,8 @@
 // A started machine: the candidates are tried one by one, and then its histories are played.
 import ./history { History, closing_tick }
 import ./letter { candidates }
+import ./open_order
 import ./report { Report, Scene, Track }
-import ./workshop
 
 const time_to_try = 140ms
 const tick_time = 480ms
@@ -28,8 +28,8 @@ pub live on_stage = if @scene?.track == :lower { @lower } else { @upper }
 
 // What's shown is never about another order, or an order or a machine that has since been changed.
 tested claim match @report {
-  some(shown) => shown.room.tiles == workshop.machine.tiles()
-    and workshop.puzzle is some(puzzle)
+  some(shown) => shown.room.tiles == open_order.machine.tiles()
+    and open_order.puzzle is some(puzzle)
     and shown.mailbags == puzzle.mailbags
     and shown.findings.size == puzzle.mailbags.size * candidates(puzzle.stamps).size
     and @reel.all(played => shown.findings.has(played.finding))
@@ -45,20 +45,20 @@ pub action start() {
   restart if running
 
   rewind()
-  found = Report(workshop.puzzle else return, workshop.machine)
+  found = Report(open_order.puzzle else return, open_order.machine)
   @report = found
   while @is_trying {
     await sleep(time_to_try)
     @tried += 1
   }
 
-  workshop.save_score_if_solved()
+  open_order.save_score_if_solved()
 
   // The player may have chosen a try to watch already.
   if @reel.is_empty() { play(found.reel()) }
 }
 
-// The workshop calls this whenever the machine changes, so a report is never out of date.
+// This is called whenever the open order or its machine changes, so no report is out of date.
 pub fn stop() {
   start.stop()
   rewind()

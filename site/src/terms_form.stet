@@ -6,6 +6,7 @@ import ./frame { Post }
 import ./history { closing_tick }
 import ./inquiry { Mailbag }
 import ./letter { Letter, Stamp, candidates, describe }
+import ./open_order
 import ./room { Tray, every_part }
 import ./toolbox { PartIcon }
 import ./wishes { Wish, Wishes }
@@ -14,7 +15,7 @@ import ./workshop { revise }
 const every_letter = candidates(Stamp.all)
 
 pub view TermsForm() {
-  live mailbags = workshop.draft.mailbags
+  live mailbags = open_order.draft.mailbags
 
   <section class="terms" aria-label="The order’s terms" tabindex="-1">
     for index, mailbag in @mailbags key index {
@@ -121,8 +122,8 @@ view StampFields() {
         <label>
           <input
             type="checkbox"
-            checked={workshop.draft.has_stamp(stamp)}
-            disabled={workshop.draft.needs(stamp)}
+            checked={open_order.draft.has_stamp(stamp)}
+            disabled={open_order.draft.needs(stamp)}
             on.change={revise(it => it.switch_stamp(stamp, checked))}
           />
           {capitalized(stamp.name)}
@@ -144,7 +145,7 @@ view StockFields() {
           <span>{name}</span>
           <Count
             name={name}
-            count={workshop.draft.stock_of(part)}
+            count={open_order.draft.stock_of(part)}
             most={max_stock}
             on.change={revise(it => it.set_stock(part, value))}
           />

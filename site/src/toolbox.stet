@@ -1,7 +1,9 @@
 // The row of tools above the board, and a line about the one that's in hand.
 import icons { Icon }
+import ./edits
 import ./furniture { Furniture }
 import ./lanes { Lane }
+import ./open_order
 import ./room { Part, Piece, every_part }
 import ./stroke { Tool, bolting }
 import ./tile_art { Conveyor, PieceArt, TileArt }
@@ -9,11 +11,11 @@ import ./workshop
 
 pub view Toolbox() {
   <div class="toolbox">
-    <div class="tools" role="group" aria-label="Tools" class.crowded={workshop.parts.size > 5}>
-      for part in workshop.parts key part.title() {
+    <div class="tools" role="group" aria-label="Tools" class.crowded={open_order.parts.size > 5}>
+      for part in open_order.parts key part.title() {
         <ToolButton tool={:lay(part)}>
           <PartIcon part={part}/>
-          if workshop.machine.spare(part) is some(count) {
+          if open_order.machine.spare(part) is some(count) {
             <span class="spare" class.gone={count == 0}>"{count}"</span>
           }
         </ToolButton>
@@ -25,8 +27,8 @@ pub view Toolbox() {
         class="ghost icon"
         aria-label="Undo"
         data-tip="Undo"
-        disabled={not workshop.can_undo}
-        on.click={workshop.undo_edit()}
+        disabled={not edits.can_undo}
+        on.click={edits.undo_step()}
       >
         <Icon name={icons.undo_2}/>
       </button>
@@ -34,8 +36,8 @@ pub view Toolbox() {
         class="ghost icon"
         aria-label="Redo"
         data-tip="Redo"
-        disabled={not workshop.can_redo}
-        on.click={workshop.redo_edit()}
+        disabled={not edits.can_redo}
+        on.click={edits.redo_step()}
       >
         <Icon name={icons.redo_2}/>
       </button>
@@ -43,8 +45,8 @@ pub view Toolbox() {
         class="ghost icon"
         aria-label="Reset the room"
         data-tip="Reset the room"
-        disabled={workshop.machine == workshop.sheet.first_machine}
-        on.click={workshop.reset()}
+        disabled={open_order.machine == open_order.first_machine}
+        on.click={edits.reset_room()}
       >
         <Icon name={icons.rotate_ccw}/>
       </button>

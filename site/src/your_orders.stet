@@ -3,6 +3,7 @@ import icons { Icon }
 import widgets/dialog
 import ./docket { Docket }
 import ./flaws { flaws_of }
+import ./open_order
 import ./postmark { Postmark }
 import ./saves
 import ./workshop
@@ -23,7 +24,7 @@ pub view YourOrders(on.close) {
         <li>
           <button
             class="plain entry"
-            aria-current={if id == workshop.open_id { "true" }}
+            aria-current={if id == open_order.id { "true" }}
             on.click={
               workshop.open(id)
               on.close()
