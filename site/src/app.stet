@@ -4,6 +4,7 @@ import widgets/dialog
 import widgets/tabs
 import widgets/toasts
 import widgets/tooltips
+import ./author
 import ./board { Board }
 import ./commands { run_shortcut }
 import ./double_click { ignore_second_halves }
@@ -51,13 +52,13 @@ view Page() {
       <tabs.Panel id="orders" class="desk">
         <OrderSlip key={open_order.id}/>
         <div class="bench">
-          if workshop.is_editing { <AuthorsToolbox/> } else { <Toolbox/> }
+          if author.is_editing { <AuthorsToolbox/> } else { <Toolbox/> }
           <Board/>
         </div>
         <div class="inquest"><StartButton/><VerdictCard/><Findings/></div>
         <div class="below-bench">
           <Tracks/>
-          if workshop.is_editing { <TermsForm/> }
+          if author.is_editing { <TermsForm/> }
         </div>
       </tabs.Panel>
     </main>

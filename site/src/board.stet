@@ -1,10 +1,11 @@
 // The mail room as something to build in. A clear button lies over each square of the picture.
+import ./author
 import ./grid { Direction, Square, square_count }
+import ./hand
 import ./open_order
 import ./playback
 import ./room_art { RoomArt }
 import ./stroke { Stroke }
-import ./workshop
 
 const right_button = 2
 
@@ -14,15 +15,15 @@ var cursor: Square = square_count / 2
 pub view Board() {
   live tiles = open_order.machine.tiles()
 
-  <div class="frame" class.playing={playback.is_playing} class.editing={workshop.is_editing}>
-    <RoomArt machine={workshop.preview} history={playback.on_stage} tick={playback.tick}/>
+  <div class="frame" class.playing={playback.is_playing} class.editing={author.is_editing}>
+    <RoomArt machine={hand.preview} history={playback.on_stage} tick={playback.tick}/>
     <div
       class="squares"
       role="group"
       aria-label="The mail room"
       on.pointermove={follow(event)}
-      on.pointerup={workshop.end_drag(event.id)}
-      on.pointercancel={workshop.cancel_drag(event.id)}
+      on.pointerup={hand.end_drag(event.id)}
+      on.pointercancel={hand.cancel_drag(event.id)}
       on.contextmenu={event.prevent_default()}
       on.keydown={press_key(event)}
     >
@@ -36,7 +37,7 @@ pub view Board() {
           on.pointerdown={press(event, square)}
           // With this handler, the drag is followed even outside the board.
           on.pointermove={}
-          on.click={if event.click_count == 0 { workshop.apply(Stroke(workshop.tool, square)) }}
+          on.click={if event.click_count == 0 { hand.apply(Stroke(hand.tool, square)) }}
         ></button>
       }
     </div>
@@ -44,16 +45,14 @@ pub view Board() {
 }
 
 fn press(event: PointerEvent, square: Square) {
-  if event.button == 0 { workshop.begin_drag(event.id, Stroke(workshop.tool, square)) }
-  if event.button == right_button {
-    workshop.begin_drag(event.id, Stroke(workshop.eraser, square))
-  }
+  if event.button == 0 { hand.begin_drag(event.id, Stroke(hand.tool, square)) }
+  if event.button == right_button { hand.begin_drag(event.id, Stroke(hand.eraser, square)) }
 }
 
 fn follow(event: PointerEvent) {
   column = (event.x / event.width * F64(grid.columns)).floor().to_int() else return
   row = (event.y / event.height * F64(grid.rows)).floor().to_int() else return
-  workshop.drag_to(event.id, grid.square_at(column, row) else return)
+  hand.drag_to(event.id, grid.square_at(column, row) else return)
 }
 
 fn press_key(event: KeyEvent) {
@@ -63,7 +62,7 @@ fn press_key(event: KeyEvent) {
     "ArrowDown" => step(:south, event.shift)
     "ArrowLeft" => step(:west, event.shift)
     "ArrowUp" => step(:north, event.shift)
-    "Delete" | "Backspace" => workshop.apply(Stroke(workshop.eraser, @cursor))
+    "Delete" | "Backspace" => hand.apply(Stroke(hand.eraser, @cursor))
     else => return
   }
 
@@ -73,9 +72,9 @@ fn press_key(event: KeyEvent) {
 fn step(direction: Direction, is_dragging: Bool) {
   next = grid.neighbor(@cursor, direction) else return
   if is_dragging {
-    var stroke = Stroke(workshop.tool, @cursor)
+    var stroke = Stroke(hand.tool, @cursor)
     stroke.extend_to(next)
-    workshop.apply(stroke)
+    hand.apply(stroke)
   }
 
   Window.focus("square-{next}")

@@ -1,12 +1,13 @@
 // The keyboard shortcuts that work anywhere on the page.
 import widgets/shortcuts { Command }
+import ./author
 import ./edits
 import ./furniture { Furniture }
+import ./hand
 import ./open_order
 import ./playback
 import ./room { every_part }
 import ./stroke { Tool, bolting }
-import ./workshop
 
 pub type Action = start | pause | step(ticks: Int) | undo | redo | cancel_drag | pick(Tool)
 
@@ -28,7 +29,7 @@ const for_editing = Furniture.all.map(item => picking(:furnish(item.tile), item.
   + [picking(:furnish(:floor), "e")]
 
 pub live commands = always_there
-  + if workshop.is_editing {
+  + if author.is_editing {
     for_editing + numbered(every_part.map(bolting))
   } else {
     for_playing + numbered(open_order.parts.map(part => Tool.lay(part)))
@@ -52,7 +53,7 @@ pub fn run_shortcut(event: KeyEvent) {
     :step(ticks) => playback.seek(playback.tick + ticks)
     :undo => edits.undo_step()
     :redo => edits.redo_step()
-    :cancel_drag => workshop.cancel_all_drags()
-    :pick(tool) => workshop.pick(tool)
+    :cancel_drag => hand.cancel_all_drags()
+    :pick(tool) => hand.pick(tool)
   }
 }

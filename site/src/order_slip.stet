@@ -1,4 +1,5 @@
 // The slip of paper that says what an order asks for.
+import ./author
 import ./envelope { EnvelopeIcon }
 import ./inquiry { Mailbag }
 import ./letter { Letter, describe }
@@ -7,7 +8,6 @@ import ./postmark { Postmark }
 import ./room { Layout, Tray }
 import ./sending { LinkToSend }
 import ./wording_fields { WordingFields }
-import ./workshop
 
 pub view OrderSlip() {
   <section id="order-slip" class="slip light" aria-label="The order">
@@ -20,8 +20,8 @@ pub view OrderSlip() {
       }
     </p>
     if open_order.can_edit { <ModeSwitch/> }
-    if workshop.is_editing {
-      <WordingFields wording={open_order.wording} on.change={workshop.reword(value)}/>
+    if author.is_editing {
+      <WordingFields wording={open_order.wording} on.change={author.reword(value)}/>
     } else {
       <h2>{open_order.wording.title}</h2>
       <p class="story">{open_order.wording.story}</p>
@@ -37,7 +37,7 @@ pub view OrderSlip() {
       <Figure name="Par" count={open_order.par}/>
       <Figure name="Your best" count={open_order.best}/>
     </dl>
-    if not workshop.is_editing and not open_order.wording.hint.is_empty() {
+    if not author.is_editing and not open_order.wording.hint.is_empty() {
       // The first order's hint is also the tutorial.
       <details open={open_order.level_index == 0}>
         <summary>"Ask the old clerk"</summary>
@@ -52,15 +52,15 @@ view ModeSwitch() {
   <div class="segmented" role="group" aria-label="Editing or playing">
     <button
       aria-label="Edit the order"
-      aria-pressed={workshop.is_editing}
-      on.click={workshop.set_editing(true)}
+      aria-pressed={author.is_editing}
+      on.click={author.set_editing(true)}
     >
       "Edit"
     </button>
     <button
       aria-label="Play the order"
-      aria-pressed={not workshop.is_editing}
-      on.click={workshop.set_editing(false)}
+      aria-pressed={not author.is_editing}
+      on.click={author.set_editing(false)}
     >
       "Play"
     </button>

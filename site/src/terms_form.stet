@@ -1,5 +1,6 @@
 // The form on which an author sets an order's mailbags, stamps and stock.
 import icons { Icon }
+import ./author { revise }
 import ./capitals { capitalized }
 import ./draft { max_letters, max_mailbags, max_stock }
 import ./frame { Post }
@@ -10,7 +11,6 @@ import ./open_order
 import ./room { Tray, every_part }
 import ./toolbox { PartIcon }
 import ./wishes { Wish, Wishes }
-import ./workshop { revise }
 
 const every_letter = candidates(Stamp.all)
 

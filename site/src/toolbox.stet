@@ -2,12 +2,12 @@
 import icons { Icon }
 import ./edits
 import ./furniture { Furniture }
+import ./hand
 import ./lanes { Lane }
 import ./open_order
 import ./room { Part, Piece, every_part }
 import ./stroke { Tool, bolting }
 import ./tile_art { Conveyor, PieceArt, TileArt }
-import ./workshop
 
 pub view Toolbox() {
   <div class="toolbox">
@@ -52,7 +52,7 @@ pub view Toolbox() {
       </button>
     </div>
   </div>
-  <p class="advice">{advice(workshop.tool)}</p>
+  <p class="advice">{advice(hand.tool)}</p>
 }
 
 pub view AuthorsToolbox() {
@@ -69,11 +69,11 @@ pub view AuthorsToolbox() {
       <ToolButton tool={bolting(part)}><PartIcon part={part}/></ToolButton>
     }
   </div>
-  <p class="advice">{advice(workshop.tool)}</p>
+  <p class="advice">{advice(hand.tool)}</p>
 }
 
 view Eraser() {
-  <ToolButton tool={workshop.eraser}>
+  <ToolButton tool={hand.eraser}>
     <span class="eraser"><Icon name={icons.eraser}/></span>
   </ToolButton>
 }
@@ -82,8 +82,8 @@ view ToolButton(tool: Tool, children: view()) {
   <button
     class="plain tool"
     aria-label={tool.title()}
-    aria-pressed={tool == workshop.tool}
-    on.click={workshop.pick(tool)}
+    aria-pressed={tool == hand.tool}
+    on.click={hand.pick(tool)}
   >
     children()
     <span class="name">{tool.title()}</span>
