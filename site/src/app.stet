@@ -19,6 +19,7 @@ import ./sending { IncomingLink }
 import ./terms_form { TermsForm }
 import ./toolbox { AuthorsToolbox, Toolbox }
 import ./tracks { Tracks }
+import ./wording_fields { focus_title }
 import ./workshop
 import ./your_orders { YourOrders }
 
@@ -41,7 +42,7 @@ view Page() {
         <button
           on.click={
             workshop.write_order()
-            Window.focus("Title")
+            focus_title()
           }
         >
           <Icon name={icons.pen_line}/>"Write an order"

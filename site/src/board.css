@@ -1,13 +1,23 @@
-/* A drag on the room builds, so the room fits the window, and leaves 64 pixels to scroll by. That's
-   above and below it or on both sides, whichever lets it be larger. The sums allow for its border
-   and a scroll bar. */
+/* A drag on the room builds, so the room fits the window, and leaves a strip to scroll by. That's
+   above and below it or on both sides, whichever lets it be larger. */
 .frame {
-  --clear-above: calc((100svh - 140px) * 9 / 5);
-  --clear-beside: min(100vw - 144px, (100svh - 24px) * 9 / 5);
+  --scroll-strip: 64px;
+  --frame-border: 6px;
+  /* 100vw includes the window's scroll bar, if it has one. */
+  --scroll-bar: 16px;
+  /* With the strips at its sides, the room still stops this far short of the top and the bottom. */
+  --headroom: 6px;
+
+  /* Each is the widest that the room can be with its strips there. It's 9 squares by 5. */
+  --clear-above: calc((100svh - 2 * (var(--scroll-strip) + var(--frame-border))) * 9 / 5);
+  --clear-beside: min(
+    100vw - 2 * var(--scroll-strip) - var(--scroll-bar),
+    (100svh - 2 * (var(--headroom) + var(--frame-border))) * 9 / 5
+  );
   position: relative;
   max-width: max(var(--clear-above), var(--clear-beside));
   margin-inline: auto;
-  border: 6px solid #4a3521;
+  border: var(--frame-border) solid #4a3521;
   border-radius: 8px;
   outline: 1px solid #8a6b35;
   box-shadow: 0 10px 30px #0008;

@@ -2,8 +2,9 @@
 // Stet drops such a click by itself, but not the press, and it's the press that builds in the room.
 import browser
 
-// A click may take these away, and leave something else under the pointer.
-const covers = "dialog, .next-order"
+// A click may take these away, and leave something else under the pointer. Anything but a dialog
+// has to ask to be guarded, as "Next order" does.
+const covers = "dialog, [data-guards-double-click]"
 const longest_gap = 500ms
 const farthest_slip_px = 50.0
 

@@ -45,7 +45,8 @@ view Ruling(report: Report) {
   if report.verdict == :solved
       and open_order.level_index is some(index)
       and index + 1 < levels.all.size {
-    <button class="next-order" on.click={open_level(index + 1)}>
+    // A tap on this can scroll the room under the finger, so double_click.stet has to guard it.
+    <button data-guards-double-click="" on.click={open_level(index + 1)}>
       "Next order"
       <Icon name={icons.arrow_right}/>
     </button>

@@ -1,8 +1,13 @@
 // The fields for an order's title, story and hint, which are saved at each key.
 import ./wording { Wording, max_prose, max_title }
 
+const title_id = "order-title"
+
+pub fn focus_title() { Window.focus(title_id) }
+
 pub view WordingFields(wording: Wording, on.change: Wording) {
   <Field
+    id={title_id}
     name="Title"
     text={wording.title}
     fewest={1}
@@ -19,7 +24,8 @@ pub view WordingFields(wording: Wording, on.change: Wording) {
 }
 
 view Field(
-  name: Literal,
+  name: Str,
+  id: Literal? = none,
   text: Str,
   fewest: Int = 0,
   most: Int = max_prose,
@@ -42,9 +48,10 @@ view Field(
   <label>
     {name}
     if is_one_line {
-      <input id={name} aria-invalid={@unsaved is not none} value={@shown} on.input={enter(value)}/>
+      <input id={id} aria-invalid={@unsaved is not none} value={@shown} on.input={enter(value)}/>
     } else {
       <textarea
+        id={id}
         aria-invalid={@unsaved is not none}
         value={@shown}
         on.input={enter(value)}
