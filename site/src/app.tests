@@ -10,6 +10,24 @@ test "the first order is on the desk when the page opens" {
     == ["Post a plain question at tick 5", "Tray A a plain question by tick 4"]
 }
 
+test "README.md's examples go as it says" {
+  delivered: List<Text> = ["Delivered", "One history fits, and it fills the order."]
+  tab = open_tab("/")
+  player.drag_along(tab, "E3 F3 G3 H3 H4")
+  expect ["F3", "G3", "H3"].map(name => player.standing_on(tab, name))
+    == ["belt facing east", "belt facing east", "belt facing south"]
+  player.start(tab)
+  expect player.verdict(tab) == delivered and player.figures(tab) == ["7", "7", "7"]
+  expect tab.texts(css(".outcome")) == ["Contradiction", "Fits, and delivers"]
+
+  for control in ["Write an order", "Play the order"] { tab.click(control) }
+  player.drag_along(tab, "A2 E2 E3 H3 H4")
+  player.start(tab)
+  expect player.verdict(tab) == delivered and player.figures(tab) == ["7", "7", "7"]
+  friend = open_tab(player.sent_from(tab), browser: "friend")
+  expect player.own_orders(friend) == ["Yesterday’s Post", "Sent to you · par 7"]
+}
+
 test "an order lists each mailbag, and the trays that have to stay empty" {
   tab = open_tab("/")
   tab.click("Order 3")

@@ -1,4 +1,5 @@
 // Any order as the page shows it, whether it's one of the twelve or one of the player's own.
+// "The code" in README.md says how this relates to an order's other shapes.
 import ./docket { Docket }
 import ./draft { Draft }
 import ./level { Level }
