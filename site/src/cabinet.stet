@@ -3,8 +3,12 @@ import ./docket { Docket, Parcel }
 import ./drawer { Drawer }
 import ./likeness { Likeness, are_one_order, look_the_same }
 
-// They're keyed by id, with the oldest first.
-pub type Cabinet { pub readonly dockets: Map<Text, Docket> }
+pub type Cabinet {
+  // They're keyed by id, with the oldest first.
+  pub readonly dockets: Map<Text, Docket>,
+  // How many saved orders were left out, in all of the drawers.
+  pub readonly unreadable: Size,
+}
 
 // If two drawers have one order, it's listed in the earlier's place, as the later has it.
 pub fn Cabinet.of(drawers: [Drawer]) -> Cabinet {
@@ -13,7 +17,7 @@ pub fn Cabinet.of(drawers: [Drawer]) -> Cabinet {
     for id, docket in drawer.dockets { dockets[id] = docket }
   }
 
-  Cabinet { dockets }
+  Cabinet { dockets, unreadable: drawers.sum(drawer => drawer.unreadable) }
 }
 
 // Where a link leads: to an order that has been received already, or to one that has to be added.

@@ -14,7 +14,6 @@ pub helper filing(on.outside_change) {
   // These are keyed as they are in the browser's storage, and are in the order of the list.
   var filed = read_all(Map())
   pub live cabinet = Cabinet.of(@filed.map((_, entry) => copy entry.drawer))
-  pub live unreadable = @filed.map((_, entry) => entry.drawer.unreadable).sum()
 
   // Nothing reads this, but it's the `live` line that starts the watch and keeps it listening.
   live other_tabs = storage.watch(drawer_keys.common_prefix, on.outside_change: reread_and_report())

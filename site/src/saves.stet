@@ -81,10 +81,10 @@ task warn_of_lost_work {
 }
 
 task warn_of_lost_orders {
-  run while @filed.unreadable > 0
+  run while @filed.cabinet.unreadable > 0
 
   toasts.show(
-    "{@filed.unreadable} of your orders couldn’t be read, and had to be left out.",
+    "{@filed.cabinet.unreadable} of your orders couldn’t be read, and had to be left out.",
     kind: :warning,
     duration: 0s,
   )
